@@ -1,0 +1,44 @@
+fn Grid.describe(self) -> List<Text> {
+  @slots.map(slot => "{slot.name()} {slot.read(@letters).utf8_lossy()}")
+}
+
+test "slots are numbered as in a newspaper" {
+  expect parse("ca.#\n.#..\nB..T\n").describe()
+    == ["1 across CA.", "1 down C.B", "2 down ...", "3 across ..", "4 down .T", "5 across B..T"]
+}
+
+test "spaces around rows, CR LF and a byte-order mark are ignored" {
+  expect parse("\u{feff}\r\n  AB \r\n  .#\r\n\r\n").describe() == ["1 across AB", "1 down A."]
+}
+
+test "a sketch that isn't a grid is refused" {
+  expect parse(each("", " \n", "##\n##")) fails Problem.no_slots
+  expect parse("..\n.é") fails Problem.bad_square(row: 2, column: 2)
+  expect parse(". .") fails Problem.bad_square(row: 1, column: 2)
+  expect parse(each("..\n...", "..\n.", "..\n\n..")) fails Problem.uneven_row(row: 2)
+  expect parse(each("..#\n##.", "..#\n##A")) fails Problem.lone_square(row: 2, column: 3)
+}
+
+type Side = Int where 1 <= it <= 5
+
+// Each white square gets a letter of its own, so that a slot's letters say which squares it has.
+test "the slots are the rows and columns, split at the blocks" (
+  width: Side,
+  height: Side,
+  is_block: [Bool; 25],
+) {
+  letters = List.filled_by(width * height, i => if is_block[i] { block } else { 'A' + u8(i) })
+  slots = find_slots(letters, width)
+  rows = List.filled_by(height, y => List.filled_by(width, x => letters[y * width + x]))
+  columns = List.filled_by(width, x => rows.map(row => row[x]))
+  for (direction, lines) in [(Direction.across, rows), (Direction.down, columns)] {
+    runs = lines.flat_map(line => line.split('#').map(run => copy run))
+    found = slots.filter(slot => slot.direction == direction).map(slot => slot.read(letters))
+    expect found == runs.filter(run => run.size >= 2).sorted()
+  }
+}
+
+test "any text is read or refused" (sketch: Text) {
+  grid = parse(sketch) catch _ { return }
+  expect grid.letters.size % grid.width == 0
+}

@@ -1,0 +1,3 @@
+#!/bin/sh
+set -e
+test "$(echo 'C..' | "$PROGRAM")" = '1 across C..'
