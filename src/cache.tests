@@ -1,0 +1,25 @@
+import ./helpers { words }
+
+test "an answer serves its own pattern and every narrower one" {
+  var cache = Cache {}
+  expect cache.words_for("C..") is none
+
+  cache.store("C..", words("CAT CAB COT"))
+  expect cache.words_for("C..") == words("CAT CAB COT")
+  expect cache.words_for("C.T") == words("CAT COT")
+  expect cache.words_for("CUT") == words("")
+  expect cache.words_for(each("...", "..T", "C...")) is none
+}
+
+test "an empty answer is an answer" {
+  var cache = Cache {}
+  cache.store("QX.", [])
+  expect cache.knows("QX.") and cache.words_for("QX.") == words("")
+}
+
+test "a word that doesn't fit, or isn't all letters, confirms nothing" {
+  var cache = Cache {}
+  cache.store("C..", words("CAT CATS BAT C.T C#T C-T CÉ"))
+  expect cache.words_for("C..") == words("CAT")
+  expect cache.confirms("CAT") and not cache.confirms(each("CATS", "BAT", "C.T"))
+}
