@@ -2,3 +2,64 @@
 
 // Splits a list such as "CAT COT" into words or patterns.
 pub fn words(list: Str) -> List<List<u8>> { list.words().map(word => copy word.bytes) }
+
+// Generated grids and dictionaries use only three letters, so that words often cross.
+pub table Letter | text: Str {
+  a              | "A"
+  b              | "B"
+  c              | "C"
+}
+
+pub type SmallWord = two([Letter; 2]) | three([Letter; 3])
+
+pub fn dictionary_of(entries: [SmallWord]) -> List<List<u8>> {
+  entries.map(entry => match entry {
+    :two(letters) => letters.flat_map(letter => copy letter.text.bytes)
+    :three(letters) => letters.flat_map(letter => copy letter.text.bytes)
+  })
+}
+
+pub table Square | text: Str {
+  blank          | "."
+  blank_2        | "."  // Blanks are listed three times to make them common.
+  blank_3        | "."
+  block          | "#"
+  a              | "A"
+  b              | "B"
+}
+
+pub type SmallSketch = [[Square; 3]; 3]
+
+pub fn sketch_of(rows: SmallSketch) -> Text {
+  rows.map(row => row.map(square => square.text).join("")).join("\n")
+}
+
+// A slow model of a fill, from the spec's words. It shares no code with the program.
+
+fn entries_of(picture: Str) -> List<List<u8>> {
+  rows = picture.lines().map(row => copy row.bytes)
+  columns = List.filled_by(rows[0].size, x => rows.map(row => row[x]))
+  (rows + columns)
+    .flat_map(line => line.split('#').map(run => copy run))
+    .filter(run => run.size > 1)
+}
+
+pub fn is_fill_of(sketch: Str, fill: Str, dictionary: [List<u8>]) -> Bool {
+  if fill.size != sketch.size { return false }
+  for at, square in sketch.bytes {
+    is_right = if square == '.' { fill[at].is_letter() } else { fill[at] == square }
+    if not is_right { return false }
+  }
+
+  entries_of(fill).all(entry => dictionary.has(entry))
+}
+
+// Tries A, B and C in every blank.
+pub fn has_fill(sketch: Str, dictionary: [List<u8>]) -> Bool {
+  if entries_of(sketch).any(entry => not entry.has('.') and not dictionary.has(entry)) {
+    return false
+  }
+
+  (before, some(after)) = sketch.cut('.') else return true
+  Letter.all.any(letter => has_fill("{before}{letter.text}{after}", dictionary))
+}

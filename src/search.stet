@@ -1,0 +1,164 @@
+// Backtracking over words that are already known, so it sends no requests.
+//
+// It places a word in the slot with the fewest candidates, and then drops every candidate that a
+// crossing slot can no longer agree with. If that leaves a slot with none, it takes the word back.
+import ./candidates { Candidates, LetterSet, any_letter }
+import ./grid { Grid, Slot }
+
+pub type Outcome =
+  | filled(letters: List<u8>)
+  | impossible(dead_ends: List<Int>)  // how many times each slot ran out of words
+
+// `words` has each slot's candidates, which have to fit its pattern.
+pub fn run(puzzle: Grid, words: [List<List<u8>>]) -> Outcome {
+  var search = Search.new(puzzle.slots, words)
+  if not search.fill() { return :impossible(search.dead_ends) }
+
+  var letters = copy puzzle.letters
+  for index, slot in puzzle.slots {
+    [word] = search.states[index].candidates.words() else panic("a filled slot has one word")
+    for at, square in slot.squares { letters[square] = word[at] }
+  }
+
+  :filled(letters)
+}
+
+// ## Crossings
+
+// Position `at` of one slot is position `other_at` of the slot `other`.
+type Crossing { at: Size, other: Size, other_at: Size }
+
+fn find_crossings(slots: [Slot]) -> List<List<Crossing>> {
+  var crossings = List.filled(slots.size, List<Crossing>())
+  var first_user = Map<Size, (Size, Size)>()
+  for index, slot in slots {
+    for at, square in slot.squares {
+      if first_user.get(square) is some((other, other_at)) {
+        crossings[index].push(Crossing { at, other, other_at })
+        crossings[other].push(Crossing { at: other_at, other: index, other_at: at })
+      } else {
+        first_user[square] = (index, at)
+      }
+    }
+  }
+
+  crossings
+}
+
+// ## The search
+
+type SlotState { candidates: Candidates, is_placed: Bool = false }
+
+// A slot that's being tried, with its next word last in `untried`. Undoing the trail down to
+// `trail_size` takes back the word that it has now.
+type Choice { slot: Size, untried: List<List<u8>>, trail_size: Size }
+
+// `trail` has the earlier state of each slot that has changed, oldest first.
+type Search {
+  crossings: List<List<Crossing>>,
+  states: List<SlotState>,
+  dead_ends: List<Int>,
+  choices: List<Choice> = [],
+  trail: List<(Size, SlotState)> = [],
+}
+
+fn Search.new(slots: [Slot], words: [List<List<u8>>]) -> Search {
+  Search {
+    crossings: find_crossings(slots),
+    states: List.filled_by(slots.size, slot => SlotState {
+      candidates: Candidates.of(slots[slot].squares.size, words[slot]),
+    }),
+    dead_ends: List.filled(slots.size, 0),
+  }
+}
+
+// Places a word in every slot, or returns false if that can't be done.
+fn Search.fill(edit self) -> Bool {
+  if @propagate(List.filled_by(@states.size, slot => slot)) is not none { return false }
+  while @tightest_open_slot() is some(slot) {
+    untried = @states[slot].candidates.words().reversed()
+    @choices.push(Choice { slot, untried, trail_size: @trail.size })
+    while not @place_next_word() {
+      _ = @choices.pop()
+      if @choices.is_empty() { return false }
+    }
+  }
+
+  true
+}
+
+// The first of the open slots that have the fewest candidates.
+fn Search.tightest_open_slot(self) -> Size? {
+  tightest = try @states.find_min_by(state => (state.is_placed, state.candidates.count()))
+  if @states[tightest].is_placed { none } else { tightest }
+}
+
+// Moves the latest choice on to a word that leaves every slot a candidate, if it has one left.
+fn Search.place_next_word(edit self) -> Bool {
+  depth = @choices.size - 1
+  slot = @choices[depth].slot
+  while @choices[depth].untried.pop() is some(word) {
+    @undo_to(@choices[depth].trail_size)
+    @change(slot, SlotState { candidates: Candidates.of(word.size, [word]), is_placed: true })
+    if @propagate(@crossings[slot].map(crossing => crossing.other)) is none { return true }
+  }
+
+  false
+}
+
+// Narrows these slots, and then any that cross one that has changed, until all of them agree.
+// Stops at a slot that runs out of words, and returns it.
+fn Search.propagate(edit self, slots: [Size]) -> Size? {
+  var queue = Deque<Size>(), is_queued = List.filled(@states.size, false)
+  for slot in slots {
+    queue.push_back(slot)
+    is_queued[slot] = true
+  }
+
+  while queue.pop_front() is some(slot) {
+    is_queued[slot] = false
+    has_changed = @narrow(slot)
+    if @states[slot].candidates.count() == 0 {
+      @dead_ends[slot] += 1
+      return slot
+    }
+
+    if not has_changed { continue }
+    for crossing in @crossings[slot] {
+      if not is_queued[crossing.other] { queue.push_back(crossing.other) }
+      is_queued[crossing.other] = true
+    }
+  }
+
+  none
+}
+
+// Drops the slot's words that a crossing slot has no word to agree with. Returns whether it had
+// any.
+fn Search.narrow(edit self, slot: Size) -> Bool {
+  state = @states[slot]
+  var allowed = List<LetterSet>.filled(state.candidates.letters_at.size, any_letter)
+  var has_misfits = false
+  for crossing in @crossings[slot] {
+    allowed[crossing.at] = @states[crossing.other].candidates.letters_at[crossing.other_at]
+    if (state.candidates.letters_at[crossing.at] & ~allowed[crossing.at]) != 0 {
+      has_misfits = true
+    }
+  }
+
+  if not has_misfits { return false }
+  @change(slot, SlotState {
+    candidates: state.candidates.within(allowed),
+    is_placed: state.is_placed,
+  })
+
+  true
+}
+
+fn Search.change(edit self, slot: Size, take state: SlotState) {
+  @trail.push((slot, replace(edit @states[slot], state)))
+}
+
+fn Search.undo_to(edit self, trail_size: Size) {
+  while @trail.size > trail_size and @trail.pop() is some((slot, state)) { @states[slot] = state }
+}

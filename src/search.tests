@@ -1,0 +1,44 @@
+import ./helpers { SmallSketch, SmallWord, dictionary_of, has_fill, is_fill_of, sketch_of, words }
+import ./pattern
+
+fn candidates_in(puzzle: Grid, dictionary: [List<u8>]) -> List<List<List<u8>>> {
+  puzzle.slots.map(slot => dictionary.filter(word => pattern.fits(slot.read(puzzle.letters), word)))
+}
+
+fn fill_of(sketch: Str, dictionary: [List<u8>]) -> Text? {
+  puzzle = grid.parse(sketch)
+  :filled(letters) = run(puzzle, candidates_in(puzzle, dictionary)) else return none
+  letters.chunks(puzzle.width).map(row => row.utf8_lossy()).join("\n")
+}
+
+test "crossing words agree" {
+  expect fill_of("CA.\n.#.\n.IN", words("CAB CAT COW TEN WIN")) == "CAT\nO#E\nWIN"
+}
+
+test "the slot with the fewest candidates goes first" {
+  puzzle = grid.parse("...\n###\nC..\n###\n.A.")
+  var search = Search.new(puzzle.slots, candidates_in(puzzle, words("BAT CAT COT HAT")))
+  expect search.fill()
+  expect search.choices.map(choice => puzzle.slots[choice.slot].name())
+    == ["2 across", "3 across", "1 across"]
+}
+
+// Three slots need all four squares to be alike, which AB and BA can't be. But each crossing looks
+// fine until a word is placed.
+test "a word that leads nowhere is taken back" {
+  puzzle = grid.parse("..\n..")
+  same = words("AA BB CC")
+  expect run(puzzle, [same, same, same, words("AB BA CC")]) == :filled(copy "CCCC".bytes)
+  expect run(puzzle, [same, same, same, words("AB BA")]) is :impossible(dead_ends)
+    and dead_ends.sum() == 2
+}
+
+test "it finds a fill exactly when trying every letter does" (
+  rows: SmallSketch,
+  entries: List<SmallWord>,
+) {
+  (sketch, dictionary) = (sketch_of(rows), dictionary_of(entries))
+  found = fill_of(sketch, dictionary) catch grid.Problem(_) { return }
+  expect (found is not none) == has_fill(sketch, dictionary)
+  if found is some(fill) { expect is_fill_of(sketch, fill, dictionary) }
+}
