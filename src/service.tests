@@ -1,0 +1,79 @@
+import client
+import fake_net
+import test_peers { Server, Step, response_steps, with_peers }
+import ./helpers { words }
+
+with fake_net, Http = client.new_pool(quiet: true)
+
+const port_80 = [Server { port: 80 }]
+
+fn ask_for(wanted: Str) -> Reply {
+  Service { site: web.site("http://dictionary/v1") }.ask(wanted)
+}
+
+// What `ask` makes of a server that takes these steps when it gets a request.
+fn reply_to(steps: [Step]) -> Reply {
+  var requests = List<Text>()
+  run = with_peers(
+    1h,
+    port_80,
+    [],
+    (_, received) => {
+      requests.push(test_peers.read_http_message(edit received) else return [])
+      copy steps
+    },
+    () => ask_for("C.T"),
+  )
+  expect requests.size == 1 and requests[0].starts_with("GET /v1/words?pattern=C.T HTTP/1.1\r\n")
+  run.result else panic("the call never ended")
+}
+
+fn raw(response: Str) -> List<Step> { [test_peers.send(5, response), Step { action: :close }] }
+
+test "a list of words is an answer, in any case" {
+  expect reply_to(response_steps(5, 200, `{"words": ["cat", "Cot"], "cost": 1}`))
+    == :words(words("CAT COT"))
+  expect reply_to(response_steps(5, 200, `{"words": []}`)) == :words([])
+}
+
+test "a body with no list isn't taken for an empty one" {
+  body = each("", "\{\}", `{"words": null}`, `{"words": ["CAT", "CO`, "<html>")
+  expect reply_to(response_steps(5, 200, body)) is :down(_, _)
+}
+
+test "a refusal may say how long to wait" {
+  expect reply_to(response_steps(5, 429, "")) == :busy(none)
+  expect reply_to(raw("HTTP/1.1 429 No\r\nretry-after: 172800\r\n\r\n")) == :busy(48h)
+  expect reply_to(raw("HTTP/1.1 503 No\r\nretry-after: 7\r\n\r\n"))
+    == :down("it answered with status 503", 7s)
+}
+
+test "other statuses are final, and a redirect isn't followed" {
+  status = each(204, 302, 400, 401, 402, 404)
+  expect reply_to(raw("HTTP/1.1 {status} No\r\nlocation: /v1/other\r\n\r\n"))
+    == :refused("it answered with status {status}")
+}
+
+test "silence, a reset and a body that breaks off are worth another try" {
+  expect reply_to([]) is :down(_, _)
+  expect reply_to([Step { action: :reset }]) is :down(_, _)
+  expect reply_to(raw("HTTP/1.1 200 OK\r\ncontent-length: 99\r\n\r\n\{\"words\":[]\}"))
+    is :down(_, _)
+}
+
+test "a request isn't sent again when a server that keeps connections open hangs up" {
+  var requests = 0
+  kept_open = "HTTP/1.1 200 OK\r\ncontent-length: 12\r\n\r\n\{\"words\":[]\}"
+  run = with_peers(
+    1h,
+    port_80,
+    [],
+    (_, received) => {
+      if test_peers.read_http_message(edit received) is none { return [] }
+      requests += 1
+      if requests == 2 { [Step { action: :close }] } else { [test_peers.send(5, kept_open)] }
+    },
+    () => (ask_for("A."), ask_for("B.")),
+  )
+  expect run.result is some((:words(_), :down(_, _))) and requests == 2
+}
