@@ -4,7 +4,9 @@ import ./pattern { agrees, fits, is_word }
 // All of the service's words for one pattern.
 pub data Answer { asked: List<u8>, words: List<List<u8>> }
 
-pub type Cache { pub readonly answers: List<Answer> = [] }
+pub type Cache { pub readonly answers: List<Answer> }
+
+pub fn Cache.new() -> Cache { Cache { answers: [] } }
 
 // Whether the service has answered this pattern, or a broader one.
 pub fn Cache.knows(self, wanted: [u8]) -> Bool {

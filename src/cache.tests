@@ -1,7 +1,7 @@
 import ./helpers { words }
 
 test "an answer serves its own pattern and every narrower one" {
-  var cache = Cache {}
+  var cache = Cache.new()
   expect cache.words_for("C..") is none
 
   cache.store("C..", words("CAT CAB COT"))
@@ -12,13 +12,13 @@ test "an answer serves its own pattern and every narrower one" {
 }
 
 test "an empty answer is an answer" {
-  var cache = Cache {}
+  var cache = Cache.new()
   cache.store("QX.", [])
   expect cache.knows("QX.") and cache.words_for("QX.") == words("")
 }
 
 test "a word that doesn't fit, or isn't all letters, confirms nothing" {
-  var cache = Cache {}
+  var cache = Cache.new()
   cache.store("C..", words("CAT CATS BAT C.T C#T C-T CÉ"))
   expect cache.words_for("C..") == words("CAT")
   expect cache.confirms("CAT") and not cache.confirms(each("CATS", "BAT", "C.T"))

@@ -1,0 +1,111 @@
+// These tests script a dictionary server, and look at the requests that reach it.
+import client
+import fake_net
+import test_peers { Server, Step, response_steps, with_peers }
+import ./helpers { words }
+
+with fake_net, Http = client.new_pool(quiet: true)
+
+// What the server does with one request.
+type Move = answer | busy | busy_for_90s | broken | hang_up | silence | garbled | forbidden
+
+fn steps_for(move: Move) -> List<Step> {
+  match move {
+    :answer => response_steps(5, 200, `{"words": ["cat", "cot", "dog", "bird"]}`)
+    :busy => response_steps(5, 429, "")
+    :busy_for_90s => [
+      test_peers.send(5, "HTTP/1.1 429 No\r\nretry-after: 90\r\n\r\n"),
+      Step { action: :close },
+    ]
+    :broken => response_steps(5, 500, "")
+    :hang_up => [Step { action: :close }]
+    :silence => []
+    :garbled => response_steps(5, 200, `{"words": ["cat"`)
+    :forbidden => response_steps(5, 403, "")
+  }
+}
+
+type Heard { at_ms: Int, wanted: Text, move: Move }
+
+const two_a_second = rate_limit.WindowLimit { n: 2, per: 1s }
+
+// Runs `gather` against a server that makes these moves, and answers every request after them.
+fn gather_from(
+  moves: [Move],
+  patterns: Str,
+  budget: Size = 100,
+  server: Server = Server { port: 80 },
+) -> (Gathered, List<Heard>) {
+  var heard = List<Heard>()
+  dictionary = Service { site: web.site("http://dictionary") }
+  run = with_peers(
+    24h,
+    [server],
+    [],
+    (event, received) => {
+      request = test_peers.read_http_message(edit received) else return []
+      wanted = request.trim_prefix("GET /words?pattern=").cut(' ').0
+      move = moves.get(heard.size) else :answer
+      heard.push(Heard { at_ms: event.at_ms, wanted, move })
+      steps_for(move)
+    },
+    () => gather(dictionary, words(patterns), Limits { budget, rate: two_a_second }),
+  )
+  (run.result else panic("the lookups never ended"), heard)
+}
+
+test "one answer serves every slot whose pattern it takes in" {
+  (gathered, heard) = gather_from([], "CAT C.. C.T C.. D.G ....")
+  expect heard.map(request => request.wanted) == ["C..", "D.G", "...."]
+  expect gathered.stop == :all_answered and gathered.requests == 3
+  expect gathered.cache.words_for("C..") == words("CAT COT")
+}
+
+test "the budget can be used to its last request, and no further" {
+  budget = each(0..=4)
+  (gathered, heard) = gather_from([], ".. ... ....", budget)
+  expect heard.size == min(budget, 3) and gathered.cache.answers.size == heard.size
+  expect gathered.stop == if budget < 3 { :budget_spent } else { :all_answered }
+}
+
+test "a busy service is tried until the budget is spent, less and less often" {
+  (gathered, heard) = gather_from(List.filled(20, Move.busy), "...", budget: 9)
+  expect gathered.stop == :budget_spent
+  expect heard.map(request => request.at_ms / 1000) == [0, 1, 3, 7, 15, 31, 63, 123, 183]
+}
+
+test "a service that stays down is given up on, and one that comes back isn't" {
+  (failed, heard) = gather_from([:answer, :hang_up, :silence, :garbled, :broken], ".. ...")
+  expect failed.stop == :service_failed("it answered with status 500") and heard.size == 5
+  expect failed.cache.knows("..")
+
+  outage: List<Move> = [:broken, :broken, :broken, :answer]
+  expect gather_from(outage + outage, ".. ...").0.stop == :all_answered
+}
+
+test "a server that isn't listening yet is tried again" {
+  (gathered, heard) = gather_from([], "...", server: Server { port: 80, opens_at_ms: 2000 })
+  expect gathered.stop == :all_answered and gathered.requests == 3 and heard.size == 1
+}
+
+test "a refusal that won't pass ends the lookups at once" {
+  (gathered, heard) = gather_from([:forbidden], ".. ...")
+  expect gathered.stop == :service_failed("it answered with status 403") and heard.size == 1
+}
+
+type Budget = Int where 0 <= it <= 14
+
+test "whatever the server does, the budget and its limits hold, and nothing is bought twice" (
+  moves: List<Move>,
+  budget: Budget,
+) {
+  (gathered, heard) = gather_from(moves, "C.. C.T D.G .O. .. .... B... .....", budget)
+  expect heard.size == gathered.requests <= budget
+  for i, request in heard {
+    if i >= 2 { expect request.at_ms - heard[i - 2].at_ms >= 1000 }
+    for later in heard[i + 1..] {
+      if request.move == :answer { expect later.wanted != request.wanted }
+      if request.move == :busy_for_90s { expect later.at_ms - request.at_ms >= 90_000 }
+    }
+  }
+}
