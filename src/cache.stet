@@ -5,6 +5,9 @@ import ./pattern { agrees, fits, is_word }
 pub data Answer { asked: List<u8>, words: List<List<u8>> }
 
 pub type Cache { pub readonly answers: List<Answer> }
+  claim every answer in @answers {
+    every word in answer.words { agrees(answer.asked, word) and is_word(word) }
+  }
 
 pub fn Cache.new() -> Cache { Cache { answers: [] } }
 
@@ -19,7 +22,7 @@ pub fn Cache.knows(self, wanted: [u8]) -> Bool {
 pub fn Cache.confirms(self, word: [u8]) -> Bool {
   claim result == any answer in @answers { answer.words.has(word) }
 
-  @answers.any(answer => answer.words.has(word))
+  @answers.any(answer => fits(answer.asked, word) and answer.words.has(word))
 }
 
 // Keeps the words that fit the pattern and can go in a grid. A service may well list others, such

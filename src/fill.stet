@@ -1,0 +1,65 @@
+// From a sketch to a fill: looks up its patterns, searches, and checks what the search found.
+import web
+import ./cache { Cache }
+import ./grid { Grid, Slot }
+import ./lookups { Limits, Stop }
+import ./pattern { agrees, fits }
+import ./search
+import ./service { Service }
+
+pub type Outcome =
+  | filled(letters: List<u8>)
+  | lacks_words(wordless: List<Slot>, unanswered: List<Slot>)  // so there was no search
+  | words_clash(dead_ends: List<Int>)  // how many times each slot ran out of words in the search
+
+pub data Attempt { outcome: Outcome, requests: Size, stop: Stop }
+
+// The lookups come first. Every pattern that the search meets is a slot's own with more letters
+// fixed, so the cache answers it, and taking a word back never wastes a request.
+pub fn attempt(puzzle: Grid, dictionary: Service, limits: Limits) -> Attempt {
+  claim web.Http.send.calls.size <= limits.budget
+
+  // Every entry is a word that the service sent, and the sketch's own squares haven't changed.
+  claim if succeeds and result.outcome is :filled(letters) {
+    agrees(puzzle.letters, letters) and every slot in puzzle.slots {
+      any Service.ask(_, _) returned reply {
+        reply is :words(words) and words.has(slot.read(letters))
+      }
+    }
+  }
+
+  patterns = puzzle.slots.map(slot => slot.read(puzzle.letters))
+  gathered = lookups.gather(dictionary, patterns, limits)
+  Attempt {
+    outcome: solve(puzzle, gathered.cache),
+    requests: gathered.requests,
+    stop: gathered.stop,
+  }
+}
+
+fn solve(puzzle: Grid, cache: Cache) -> Outcome {
+  claim if result is :filled(letters) { is_valid(puzzle, cache, letters) }
+
+  var candidates = List<List<List<u8>>>(), wordless = List<Slot>(), unanswered = List<Slot>()
+  for slot in puzzle.slots {
+    match cache.words_for(slot.read(puzzle.letters)) {
+      none => unanswered.push(slot)
+      some(words) => if words.is_empty() { wordless.push(slot) } else { candidates.push(words) }
+    }
+  }
+
+  if candidates.size < puzzle.slots.size { return :lacks_words(wordless, unanswered) }
+  match search.run(puzzle, candidates) {
+    :impossible(dead_ends) => :words_clash(dead_ends)
+    :filled(letters) => {
+      if not is_valid(puzzle, cache, letters) { panic("the search made an invalid fill") }
+      :filled(letters)
+    }
+  }
+}
+
+// A fill has one letter for each square, and its entries are read from those, so two that cross
+// can't differ.
+fn is_valid(puzzle: Grid, cache: Cache, letters: [u8]) -> Bool {
+  fits(puzzle.letters, letters) and puzzle.slots.all(slot => cache.confirms(slot.read(letters)))
+}
