@@ -1,32 +1,93 @@
-// crossfill [GRID]
+// crossfill --budget N [--rate N] [--per DURATION] [GRID]
 //
-// Reads a sketch of a crossword grid, and lists its slots.
+// Fills a crossword grid with words from the dictionary service at DICTIONARY_URL.
 import cli
 import io
+import rate_limit
 import system
+import web
+import ./fill { Attempt }
 import ./grid
+import ./lookups { Limits }
+import ./report
+import ./service
 
-// Lists the slots of a crossword grid.
+claim never uses network except [fill.attempt]
+
+// Fills a crossword grid with words from the dictionary service at DICTIONARY_URL.
 data Options {
-  sketch: cli.File?,  // the grid, with # for a block and . for a blank; standard input if left out
+  sketch: cli.File?,  // rows of letters, . for a blank and # for a block (default: standard input)
+  budget: Budget,     // the most requests to send
+  rate: Rate = 1,     // how many requests the service allows in each period
+  per: Period = 1s,   // the length of that period
 }
 
 Options is cli.Cli { sketch as "GRID" }
 
-fn complain(exit_code: u8, message: Str) -> u8 {
-  io.report(exit_code, "crossfill: {system.unquoted_line(message)}")
+type Budget = Size
+
+// These are the ranges that the limiter can count.
+type Rate = Int where 1 <= it <= 0x7fff_ffff
+type Period = Duration where 0s < it <= 8784h, "must be more than 0s, and at most 8784h"
+
+table Exit       | code: u8 {
+  filled         | 0
+  no_fill        | 1
+  bad_input      | 2
+  budget_spent   | 3
+  service_failed | 4
+  output_lost    | 5
 }
 
+type Failure { exit: Exit, message: Text }
+
+fn exit_for(attempt: Attempt) -> Exit {
+  match attempt.stop {
+    :all_answered => if attempt.outcome is :filled(_) { :filled } else { :no_fill }
+    :budget_spent => :budget_spent
+    :service_failed(_) => :service_failed
+  }
+}
+
+fn read_grid(file: cli.File?) -> grid.Grid {
+  sketch = io.reader_or_stdin(file?.path()).read_all() catch e {
+    fail Failure { exit: :bad_input, message: "{e}" }
+  }
+
+  grid.parse(sketch.utf8_lossy()) catch problem {
+    fail Failure { exit: :bad_input, message: problem.message() }
+  }
+}
+
+fn run(options: Options) -> Exit {
+  claim web.Http.send.calls.size <= options.budget
+
+  dictionary = service.from_settings() catch e { fail Failure { exit: :bad_input, message: "{e}" } }
+  puzzle = read_grid(options.sketch)
+  rate = rate_limit.WindowLimit { n: options.rate, per: options.per }
+  attempt = fill.attempt(puzzle, dictionary, Limits { budget: options.budget, rate }) catch e {
+    fail Failure { exit: :service_failed, message: "the lookups were interrupted: {e}" }
+  }
+
+  if attempt.stop is :service_failed(why) { say("the dictionary service failed: {why}") }
+  say("used {attempt.requests} of {options.budget.with_noun("request", "requests")}")
+  io.write_stdout(report.of(puzzle, attempt)) catch e {
+    fail Failure { exit: :output_lost, message: "the output is incomplete: {e.text()}" }
+  }
+
+  exit_for(attempt)
+}
+
+fn say(message: Str) { Log.line("crossfill: {system.unquoted_line(message)}") }
+
 fn main() -> u8 {
+  claim run.calls.size <= 1
+
   options = cli.read<Options>("crossfill") catch e { return cli.report(e) }
-  sketch = io.reader_or_stdin(options.sketch?.path()).read_all() catch e {
-    return complain(2, "{e}")
+  exit = run(options) catch failure {
+    say(failure.message)
+    failure.exit
   }
 
-  puzzle = grid.parse(sketch.utf8_lossy()) catch problem { return complain(2, problem.message()) }
-  for slot in puzzle.slots {
-    Console.print("{slot.name()} {slot.read(puzzle.letters).utf8_lossy()}")
-  }
-
-  0
+  exit.code
 }

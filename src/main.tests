@@ -1,23 +1,173 @@
-// These tests run the real main on a simulated machine.
-import server/scenarios { CommandResult, run_command }
+// These tests run the real main on a simulated machine, against a fake dictionary service.
+import json
+import server/scenarios {
+  CommandResult, FakeResponse, PeerRequest, Peers, checkpoint, peer_address, run_command, set_peer,
+}
+import ./helpers { SmallSketch, SmallWord, dictionary_of, has_fill, is_fill_of, sketch_of, words }
 
 with scenarios
 
-fn with_tool(scene: fn()) {
-  scenarios.run(main, autostart: false, files: [("corner", "C..\n.##\n")], scene)
+shared type Dictionary { entries: List<List<u8>>, asked: List<Text> = [], times: List<Moment> = [] }
+
+Dictionary is Peers {
+  fn respond(edit self, request: PeerRequest) -> FakeResponse {
+    expect request.route == ["GET", "words"]
+    wanted = request.query.get("pattern") else panic("a request has no pattern")
+    @asked.push(wanted)
+    @times.push(request.at)
+    found = @entries.filter(word => is_match(wanted, word)).map(word => word.utf8_lossy())
+    FakeResponse { body: json.object().put("words", found).finish() }
+  }
 }
 
-test "it lists the slots" {
+fn is_match(wanted: Str, word: [u8]) -> Bool {
+  word.size == wanted.size
+    and List.filled_by(word.size, i => if wanted[i] == '.' { word[i] } else { wanted[i] }) == word
+}
+
+const english = "CAB CAT COW TEN WIN OX"
+const ring = "CA.\n.#.\n.IN"
+
+with Peers = Dictionary { entries: words(english) }
+
+fn with_settings(settings: [Str], scene: fn()) {
+  scenarios.run(main, autostart: false, settings: settings, files: [("ring", ring)], scene)
+}
+
+fn with_tool(scene: fn()) {
+  with_settings(["DICTIONARY_URL={peer_address("dictionary")}"], scene)
+}
+
+fn picture_in(run: CommandResult) -> Text { run.stdout.cut_text("\n\n").0 }
+
+test "it prints the fill and its entries" {
   with_tool(() => {
-    expect run_command("corner") == CommandResult { stdout: "1 across C..\n1 down C.\n" }
+    expect run_command("ring --budget 10") == CommandResult {
+      stdout: "CAT\nO#E\nWIN\n\n1 across: CAT\n3 across: WIN\n\n1 down: COW\n2 down: TEN\n",
+      stderr: "crossfill: used 2 of 10 requests\n",
+    }
+
+    expect Peers.asked == ["C..", "..N"]
   })
 }
 
-test "a grid that can't be read is refused" {
+test "it lists every slot that the service has no words for" {
   with_tool(() => {
-    expect run_command("x")
+    expect run_command("--budget 10", input: "QA.\n.#.\n..N") == CommandResult {
+      exit_code: 1,
+      stdout: "The grid has no fill.\n\nNo possible words:\n  1 across: QA.\n  1 down: Q..\n",
+      stderr: "crossfill: used 2 of 10 requests\n",
+    }
+  })
+}
+
+test "it lists the slots whose words can't agree with their crossings" {
+  with_tool(() => {
+    run = run_command("--budget 10", input: "...\n.##")
+    expect run.exit_code == 1
+    expect run.stdout == """
+      The grid has no fill.
+
+      No possible words that agree with the crossing entries:
+        1 across: ... (1 dead end)
+
+      """
+  })
+}
+
+test "when the budget is spent, it says what it has learned and what it hasn't" {
+  with_tool(() => {
+    expect run_command("--budget 1", input: "Q..\n.##") == CommandResult {
+      exit_code: 3,
+      stdout: """
+        Gave up: the budget is spent.
+
+        No possible words:
+          1 down: Q.
+
+        Not answered:
+          1 across: Q..
+
+        """,
+      stderr: "crossfill: used 1 of 1 request\n",
+    }
+  })
+}
+
+test "a service that fails isn't taken to have no words" {
+  with_tool(() => {
+    set_peer("dictionary", :status(404))
+    expect run_command("--budget 10", input: "C..") == CommandResult {
+      exit_code: 4,
+      stdout: "Gave up: the dictionary service failed.\n\nNot answered:\n  1 across: C..\n",
+      stderr: """
+        crossfill: the dictionary service failed: it answered with status 404
+        crossfill: used 1 of 10 requests
+
+        """,
+    }
+  })
+}
+
+test "--rate and --per set the pace" {
+  with_tool(() => {
+    _ = run_command("--budget 3 --rate 2 --per 10s", input: "..#...#....")
+    expect Peers.times[1] - Peers.times[0] < 1s and 10s <= Peers.times[2] - Peers.times[0] < 12s
+    expect run_command("ring --budget 9 --rate 2147483647 --per 8784h").exit_code == 0
+  })
+}
+
+test "a token is sent to the service, and never shown" {
+  settings: [Str] = ["DICTIONARY_URL={peer_address("dictionary")}", "DICTIONARY_TOKEN=placeholder"]
+  with_settings(settings, () => {
+    since = checkpoint()
+    expect run_command("--budget 1", input: "C..").exit_code == 0
+    expect since.outgoing_calls("GET /words") is [call] and call.contains("Bearer placeholder")
+    expect not since.was_logged("placeholder")
+  })
+}
+
+test "bad input costs no requests" {
+  with_tool(() => {
+    expect run_command("x --budget 9")
       == CommandResult { exit_code: 2, stderr: "crossfill: \"x\": no such file or folder\n" }
-    expect run_command("", input: "..\n.")
+    expect run_command("--budget 9", input: "..\n.")
       == CommandResult { exit_code: 2, stderr: "crossfill: row 2 isn't as long as the first row\n" }
+    for options in ["", "--budget -1", "--budget 9 --rate 0", "--budget 9 --per 0s"] {
+      expect run_command("ring {options}").exit_code == 2
+    }
+
+    expect Peers.asked.is_empty()
+  })
+}
+
+test "the service's address is required" {
+  with_settings([], () => {
+    expect run_command("ring --budget 9")
+      == CommandResult { exit_code: 2, stderr: "crossfill: DICTIONARY_URL isn't set\n" }
+  })
+}
+
+test "it fills the grids that the model can, and asks nothing twice" (
+  rows: SmallSketch,
+  entries: List<SmallWord>,
+) {
+  (sketch, dictionary) = (sketch_of(rows), dictionary_of(entries))
+  _ = grid.parse(sketch) catch _ { return }
+  Peers.entries = dictionary
+  with_tool(() => {
+    run = run_command("--budget 6", input: sketch)
+    expect run.exit_code == if has_fill(sketch, dictionary) { 0 } else { 1 }
+    if run.exit_code == 0 { expect is_fill_of(sketch, picture_in(run), dictionary) }
+    expect Set.of(Peers.asked).size == Peers.asked.size
+  })
+}
+
+test "whatever fails, the budget holds, and the grid is never misfilled or called impossible" {
+  with_tool(() => {
+    run = simulate(() => run_command("--budget 3", input: ring))
+    expect Peers.asked.size <= 3
+    expect not run.stdout.contains("no fill") and not run.stdout.contains("No possible words")
+    if run.exit_code == 0 { expect is_fill_of(ring, picture_in(run), words(english)) }
   })
 }

@@ -1,0 +1,47 @@
+#!/usr/bin/env python3
+# Runs the built program, $PROGRAM, against the stand-in service on a real socket.
+import os
+import subprocess
+import threading
+
+from stand_in import make_server
+
+words = []
+server = make_server(words, int(os.environ["PORT"]))
+threading.Thread(target=server.serve_forever, daemon=True).start()
+
+
+def crossfill(rows, dictionary, budget):
+    words[:] = dictionary
+    server.asked.clear()
+    run = subprocess.run(
+        [os.environ["PROGRAM"], "--budget", str(budget), "--rate", "1000"],
+        input="\n".join(rows),
+        env={**os.environ, "DICTIONARY_URL": f"http://127.0.0.1:{server.server_port}"},
+        capture_output=True,
+        text=True,
+        timeout=60,
+    )
+    assert len(set(server.asked)) == len(server.asked) <= budget, server.asked
+    return run
+
+
+def entries_of(rows):
+    lines = rows + ["".join(column) for column in zip(*rows)]
+    return [entry for line in lines for entry in line.split("#") if len(entry) > 1]
+
+
+def expect_fill(rows, dictionary, budget):
+    run = crossfill(rows, dictionary, budget)
+    assert run.returncode == 0, run
+    fill = run.stdout.split("\n\n")[0].split("\n")
+    assert [len(row) for row in fill] == [len(row) for row in rows], fill
+    for sketched, filled in zip("".join(rows), "".join(fill)):
+        assert filled.isalpha() if sketched == "." else filled == sketched, fill
+    assert set(entries_of(fill)) <= {word.upper() for word in dictionary}, fill
+
+
+english = "cab cat cow ten win ox".split()
+expect_fill(["CA.", ".#.", ".IN"], english, budget=2)
+assert crossfill(["QA.", ".#.", ".IN"], english, budget=9).returncode == 1
+assert crossfill(["...", ".##"], english, budget=1).returncode == 3

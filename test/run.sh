@@ -1,3 +1,0 @@
-#!/bin/sh
-set -e
-test "$(echo 'C..' | "$PROGRAM")" = '1 across C..'
