@@ -59,7 +59,7 @@ pub fn gather(dictionary: Service, patterns: [List<u8>], limits: Limits) -> Gath
       if requests == limits.budget { return Gathered { cache, requests, stop: :budget_spent } }
 
       wait_for_turn(setbacks)
-      wanted = plan.next_lookup(waiting)
+      wanted = plan.next_lookup(waiting, limits.budget - requests)
       requests += 1
       match dictionary.ask(wanted) {
         :words(words) => {

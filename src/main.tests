@@ -51,6 +51,13 @@ test "it prints the fill and its entries" {
   })
 }
 
+test "one request can fill a grid whose slots are all one length" {
+  with_tool(() => {
+    expect picture_in(run_command("ring --budget 1")) == "CAT\nO#E\nWIN"
+    expect Peers.asked == ["..."]
+  })
+}
+
 test "it lists every slot that the service has no words for" {
   with_tool(() => {
     expect run_command("--budget 10", input: "QA.\n.#.\n..N") == CommandResult {
@@ -151,12 +158,13 @@ test "the service's address is required" {
 test "it fills the grids that the model can, and asks nothing twice" (
   rows: SmallSketch,
   entries: List<SmallWord>,
+  is_tight: Bool,
 ) {
   (sketch, dictionary) = (sketch_of(rows), dictionary_of(entries))
   _ = grid.parse(sketch) catch _ { return }
   Peers.entries = dictionary
   with_tool(() => {
-    run = run_command("--budget 6", input: sketch)
+    run = run_command("--budget {if is_tight { 2 } else { 12 }}", input: sketch)
     expect run.exit_code == if has_fill(sketch, dictionary) { 0 } else { 1 }
     if run.exit_code == 0 { expect is_fill_of(sketch, picture_in(run), dictionary) }
     expect Set.of(Peers.asked).size == Peers.asked.size
