@@ -30,6 +30,13 @@ pub fn Candidates.words(self) -> List<List<u8>> {
   @joined.chunks(@letters_at.size).map(word => copy word)
 }
 
+// How many of the words have each letter, from A to Z, at this position.
+pub fn Candidates.tally(self, at: Size) -> [Int; 26] {
+  var counts = [0; 26]
+  for word in @joined.chunks(@letters_at.size) { counts[word[at] - 'A'] += 1 }
+  counts
+}
+
 // The words that have one of the allowed letters at every position.
 pub fn Candidates.within(self, allowed: [LetterSet]) -> Candidates {
   var kept = Candidates.of(allowed.size, [])

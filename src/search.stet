@@ -76,8 +76,7 @@ fn Search.new(slots: [Slot], words: [List<List<u8>>]) -> Search {
 fn Search.fill(edit self) -> Bool {
   if @propagate(List.filled_by(@states.size, slot => slot)) is not none { return false }
   while @tightest_open_slot() is some(slot) {
-    untried = @states[slot].candidates.words().reversed()
-    @choices.push(Choice { slot, untried, trail_size: @trail.size })
+    @choices.push(Choice { slot, untried: @ranked_words(slot).reversed(), trail_size: @trail.size })
     while not @place_next_word() {
       _ = @choices.pop()
       if @choices.is_empty() { return false }
@@ -91,6 +90,32 @@ fn Search.fill(edit self) -> Bool {
 fn Search.tightest_open_slot(self) -> Size? {
   tightest = try @states.find_min_by(state => (state.is_placed, state.candidates.count()))
   if @states[tightest].is_placed { none } else { tightest }
+}
+
+// The slot's candidates, best first: those that leave the crossing slots the most ways to go on.
+// A word that's already in the grid is a last resort.
+fn Search.ranked_words(self, slot: Size) -> List<List<u8>> {
+  words = @states[slot].candidates.words()
+  if words.size == 1 { return words }
+
+  // Adding logarithms multiplies the counts. No candidate has a letter whose count is 0.
+  weights = @crossings[slot].map(crossing => {
+    counts = @states[crossing.other].candidates.tally(crossing.other_at)
+    (crossing.at, counts.map(count => F64(count).ln()))
+  })
+
+  var used = Set<List<u8>>()
+  for state in @states {
+    if state.candidates.count() == 1 { used.extend(state.candidates.words()) }
+  }
+
+  ranked = words.map(word => {
+    var room = 0.0
+    for (at, by_letter) in weights { room += by_letter[word[at] - 'A'] }
+    (used.has(word), -room, word)
+  })
+
+  ranked.sorted_by(((is_used, cost, _)) => (is_used, cost)).map(((_, _, word)) => word)
 }
 
 // Moves the latest choice on to a word that leaves every slot a candidate, if it has one left.

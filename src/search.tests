@@ -23,6 +23,15 @@ test "the slot with the fewest candidates goes first" {
     == ["2 across", "3 across", "1 across"]
 }
 
+test "the word that leaves its crossings the most candidates is tried first" {
+  expect fill_of("..\n.#\n.#", words("AT BE ARM BAT BUS")) == "BE\nA#\nT#"
+}
+
+test "a word is repeated only when its slot has no other" {
+  expect fill_of("...#C..#CAT", words("CAT COT DOG")) == "DOG#COT#CAT"
+  expect fill_of("...#...", words("CAT")) == "CAT#CAT"
+}
+
 // Three slots need all four squares to be alike, which AB and BA can't be. But each crossing looks
 // fine until a word is placed.
 test "a word that leads nowhere is taken back" {
