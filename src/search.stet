@@ -2,6 +2,9 @@
 //
 // It places a word in the slot with the fewest candidates, and then drops every candidate that a
 // crossing slot can no longer agree with. If that leaves a slot with none, it takes the word back.
+// When a slot has no word left to try, it goes back to the latest choice that's to blame, since
+// trying other words in an unrelated corner would only meet the same dead end again.
+import bitset { BitSet }
 import ./candidates { Candidates, LetterSet, any_letter }
 import ./grid { Grid, Slot }
 
@@ -47,11 +50,16 @@ fn find_crossings(slots: [Slot]) -> List<List<Crossing>> {
 
 // ## The search
 
-type SlotState { candidates: Candidates, is_placed: Bool = false }
+// A set of choices, by their positions in `Search.choices`.
+type Causes = BitSet
+
+// `causes` has the choices whose words ruled out the candidates that the slot has lost.
+type SlotState { candidates: Candidates, causes: Causes = BitSet.new(), is_placed: Bool = false }
 
 // A slot that's being tried, with its next word last in `untried`. Undoing the trail down to
-// `trail_size` takes back the word that it has now.
-type Choice { slot: Size, untried: List<List<u8>>, trail_size: Size }
+// `trail_size` takes back the word that it has now. `blame` has the earlier choices that ruled out
+// its other words.
+type Choice { slot: Size, untried: List<List<u8>>, trail_size: Size, blame: Causes }
 
 // `trail` has the earlier state of each slot that has changed, oldest first.
 type Search {
@@ -76,14 +84,22 @@ fn Search.new(slots: [Slot], words: [List<List<u8>>]) -> Search {
 fn Search.fill(edit self) -> Bool {
   if @propagate(List.filled_by(@states.size, slot => slot)) is not none { return false }
   while @tightest_open_slot() is some(slot) {
-    @choices.push(Choice { slot, untried: @ranked_words(slot).reversed(), trail_size: @trail.size })
+    untried = @ranked_words(slot).reversed()
+    @choices.push(Choice { slot, untried, trail_size: @trail.size, blame: @states[slot].causes })
     while not @place_next_word() {
-      _ = @choices.pop()
-      if @choices.is_empty() { return false }
+      blame = @choices[@choices.size - 1].blame
+      culprit = blame.last() else return false
+      @choices.truncate(culprit + 1)
+      @choices[culprit].add_blame(blame, own_depth: culprit)
     }
   }
 
   true
+}
+
+fn Choice.add_blame(edit self, causes: Causes, own_depth: Size) {
+  @blame.add_all(causes)
+  @blame.remove(own_depth)
 }
 
 // The first of the open slots that have the fewest candidates.
@@ -124,8 +140,10 @@ fn Search.place_next_word(edit self) -> Bool {
   slot = @choices[depth].slot
   while @choices[depth].untried.pop() is some(word) {
     @undo_to(@choices[depth].trail_size)
-    @change(slot, SlotState { candidates: Candidates.of(word.size, [word]), is_placed: true })
-    if @propagate(@crossings[slot].map(crossing => crossing.other)) is none { return true }
+    candidates = Candidates.of(word.size, [word])
+    @change(slot, SlotState { candidates, causes: BitSet.of([depth]), is_placed: true })
+    emptied = @propagate(@crossings[slot].map(crossing => crossing.other)) else return true
+    @choices[depth].add_blame(@states[emptied].causes, own_depth: depth)
   }
 
   false
@@ -163,20 +181,18 @@ fn Search.propagate(edit self, slots: [Size]) -> Size? {
 fn Search.narrow(edit self, slot: Size) -> Bool {
   state = @states[slot]
   var allowed = List<LetterSet>.filled(state.candidates.letters_at.size, any_letter)
-  var has_misfits = false
+  var narrowing = List<Size>()
   for crossing in @crossings[slot] {
     allowed[crossing.at] = @states[crossing.other].candidates.letters_at[crossing.other_at]
-    if (state.candidates.letters_at[crossing.at] & ~allowed[crossing.at]) != 0 {
-      has_misfits = true
-    }
+    misfits = state.candidates.letters_at[crossing.at] & ~allowed[crossing.at]
+    if misfits != 0 { narrowing.push(crossing.other) }
   }
 
-  if not has_misfits { return false }
-  @change(slot, SlotState {
-    candidates: state.candidates.within(allowed),
-    is_placed: state.is_placed,
-  })
-
+  if narrowing.is_empty() { return false }
+  var causes = copy state.causes
+  for other in narrowing { causes.add_all(@states[other].causes) }
+  candidates = state.candidates.within(allowed)
+  @change(slot, SlotState { candidates, causes, is_placed: state.is_placed })
   true
 }
 

@@ -1,3 +1,4 @@
+import random
 import ./helpers { SmallSketch, SmallWord, dictionary_of, has_fill, is_fill_of, sketch_of, words }
 import ./pattern
 
@@ -50,4 +51,46 @@ test "it finds a fill exactly when trying every letter does" (
   found = fill_of(sketch, dictionary) catch grid.Problem(_) { return }
   expect (found is not none) == has_fill(sketch, dictionary)
   if found is some(fill) { expect is_fill_of(sketch, fill, dictionary) }
+}
+
+// The 40 separate slots have the fewest candidates, so they're filled first, in one of 2^40 ways.
+test "a corner that has no fill doesn't make it try every fill of the rest" {
+  tail = "#...".repeat(40)
+  puzzle = grid.parse("..{tail}\n..{"#".repeat(tail.size)}")
+  var corner: List<List<List<u8>>> = [
+    words("AA BB CC"),
+    words("AA BB CC"),
+    words("AA BB CC"),
+    words("AB BC CA"),
+  ]
+  candidates = puzzle.slots.map(slot => if slot.squares.size == 3 {
+    words("CAT DOG")
+  } else {
+    corner.remove(0)
+  })
+
+  expect run(puzzle, candidates) is :impossible(dead_ends) and dead_ends.sum() == 3
+}
+
+// Grids as small as the model's seldom need a jump back over several choices. These are large and
+// tight enough to, and each is known to have a fill, which a jump that went too far would miss.
+test "it finds a fill when one is hidden among wrong words" {
+  var rng = random.new(each(0..300))
+  planted = List.filled_by(49, at => {
+    if at % 7 == 3 and at / 7 % 3 != 0 { grid.block } else { 'A' + u8(rng.below(3)) }
+  })
+
+  rows =
+    planted.chunks(7).map(row => row.map(square => if square == '#' { square } else { grid.blank }))
+  puzzle = grid.parse(rows.map(row => row.utf8_lossy()).join("\n"))
+  candidates = puzzle.slots.map(slot => {
+    length = slot.squares.size
+    var list =
+      List.filled_by(length * length, _ => List.filled_by(length, _ => 'A' + u8(rng.below(3))))
+    list.push(slot.read(planted))
+    Set.of(list).keys().sorted()
+  })
+
+  expect run(puzzle, candidates) is :filled(letters)
+    and every i in 0..candidates.size { candidates[i].has(puzzle.slots[i].read(letters)) }
 }
