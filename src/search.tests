@@ -72,22 +72,39 @@ test "a corner that has no fill doesn't make it try every fill of the rest" {
   expect run(puzzle, candidates) is :impossible(dead_ends) and dead_ends.sum() == 3
 }
 
+const staggered = """
+  ...#....
+  ....#...
+  ..#...#.
+  #...#...
+  ...#...#
+  .#...#..
+  ...#....
+  ....#...
+  """
+
+fn random_letters(edit rng: random.Rng, count: Size) -> List<u8> {
+  List.filled_by(count, _ => 'A' + u8(rng.below(10)))
+}
+
+// The word with its letters moved on by each step through A to J. Together these have every letter
+// at every position, so none can be ruled out until a word is placed.
+fn shifts_of(word: [u8]) -> List<List<u8>> {
+  List.filled_by(10, step => word.map(letter => 'A' + (letter - 'A' + u8(step)) % 10))
+}
+
 // Grids as small as the model's seldom need a jump back over several choices. These are large and
 // tight enough to, and each is known to have a fill, which a jump that went too far would miss.
 test "it finds a fill when one is hidden among wrong words" {
-  var rng = random.new(each(0..300))
-  planted = List.filled_by(49, at => {
-    if at % 7 == 3 and at / 7 % 3 != 0 { grid.block } else { 'A' + u8(rng.below(3)) }
-  })
-
-  rows =
-    planted.chunks(7).map(row => row.map(square => if square == '#' { square } else { grid.blank }))
-  puzzle = grid.parse(rows.map(row => row.utf8_lossy()).join("\n"))
+  var rng = random.new(each(0..3000))
+  puzzle = grid.parse(staggered)
+  planted = random_letters(edit rng, puzzle.letters.size)
   candidates = puzzle.slots.map(slot => {
-    length = slot.squares.size
-    var list =
-      List.filled_by(length * length, _ => List.filled_by(length, _ => 'A' + u8(rng.below(3))))
-    list.push(slot.read(planted))
+    var list = shifts_of(slot.read(planted))
+    for _ in 0..3 {
+      list.append(shifts_of(random_letters(edit rng, slot.squares.size)))
+    }
+
     Set.of(list).keys().sorted()
   })
 
