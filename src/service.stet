@@ -13,7 +13,7 @@ pub fn from_settings() -> Service {
 }
 
 pub type Reply =
-  | words(List<List<u8>>)             // in capitals
+  | words(List<List<u8>>)             // in capitals, and each only once
   | busy(wait: Duration?)             // it's over its limit, and may say for how long
   | down(why: Text, wait: Duration?)  // another try may work
   | refused(why: Text)                // another try would only waste the budget
@@ -64,5 +64,6 @@ fn read_words(body: [u8]) -> Reply {
     return :down("its answer isn't a list of words: {e}", wait: none)
   }
 
-  :words(list.words.map(word => word.upper_ascii().into_bytes()))
+  // A list may have both "polish" and "Polish", which the search would otherwise try twice.
+  :words(Set.of(list.words.map(word => word.upper_ascii().into_bytes())).keys())
 }

@@ -36,6 +36,11 @@ test "a list of words is an answer, in any case" {
   expect reply_to(response_steps(5, 200, `{"words": []}`)) == :words([])
 }
 
+test "a word that's listed twice is one candidate" {
+  expect reply_to(response_steps(5, 200, `{"words": ["cat", "cot", "Cat"]}`))
+    == :words(words("CAT COT"))
+}
+
 test "a body with no list isn't taken for an empty one" {
   body = each("", "\{\}", `{"words": null}`, `{"words": ["CAT", "CO`, "<html>")
   expect reply_to(response_steps(5, 200, body)) is :down(_, _)
