@@ -1,6 +1,7 @@
 #!/usr/bin/env python3
 # Runs the built program, $PROGRAM, against the stand-in service on a real socket.
 import os
+import random
 import subprocess
 import threading
 
@@ -45,3 +46,32 @@ english = "cab cat cow ten win ox".split()
 expect_fill(["CA.", ".#.", ".IN"], english, budget=2)
 assert crossfill(["QA.", ".#.", ".IN"], english, budget=9).returncode == 1
 assert crossfill(["...", ".##"], english, budget=1).returncode == 3
+
+# Random words in which letters are about as common as they are in English.
+chance = random.Random(1)
+letters = "e" * 12 + "taoins" * 7 + "hrdl" * 5 + "cumwfgyp" * 2 + "bvkjxqz"
+
+
+def random_words(count, length):
+    return ["".join(chance.choices(letters, k=length)) for _ in range(count)]
+
+
+# A blank newspaper grid, from a dictionary of 500,000 words, with one request for each length.
+top = """
+    ....#....#.....
+    ....#....#.....
+    ....#....#.....
+    .......#.......
+    ###...#...#....
+    .......#....###
+    .....#....#....
+    ....#.....#....
+""".split()
+newspaper = top + [row[::-1] for row in reversed(top[:-1])]
+lengths = {len(entry) for entry in entries_of(newspaper)}
+large = [word for length in lengths for word in random_words(500_000 // len(lengths), length)]
+expect_fill(newspaper, large, budget=len(lengths))
+
+# A grid of 100 by 100, with some 4,000 slots.
+vast = ["".join("#" if (x + y) % 5 == 0 and 1 < x + y < 197 else "." for x in range(100)) for y in range(100)]
+expect_fill(vast, [word for length in range(2, 6) for word in random_words(3000, length)], budget=9)
