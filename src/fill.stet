@@ -1,6 +1,7 @@
 // From a sketch to a fill: looks up its patterns, searches, and checks what the search found.
 import web
 import ./cache { Cache }
+import ./candidates { Candidates }
 import ./grid { Grid, Slot }
 import ./lookups { Limits, Stop }
 import ./pattern { agrees, fits }
@@ -40,11 +41,12 @@ pub fn attempt(puzzle: Grid, dictionary: Service, limits: Limits) -> Attempt {
 fn solve(puzzle: Grid, cache: Cache) -> Outcome {
   claim if result is :filled(letters) { is_valid(puzzle, cache, letters) }
 
-  var candidates = List<List<List<u8>>>(), wordless = List<Slot>(), unanswered = List<Slot>()
+  var candidates = List<Candidates>(), wordless = List<Slot>(), unanswered = List<Slot>()
   for slot in puzzle.slots {
     match cache.words_for(slot.read(puzzle.letters)) {
       none => unanswered.push(slot)
-      some(words) => if words.is_empty() { wordless.push(slot) } else { candidates.push(words) }
+      some([]) => wordless.push(slot)
+      some(words) => candidates.push(Candidates.of(slot.squares.size, words))
     }
   }
 

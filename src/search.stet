@@ -12,9 +12,9 @@ pub type Outcome =
   | filled(letters: List<u8>)
   | impossible(dead_ends: List<Int>)  // how many times each slot ran out of words
 
-// `words` has each slot's candidates, which have to fit its pattern.
-pub fn run(puzzle: Grid, words: [List<List<u8>>]) -> Outcome {
-  var search = Search.new(puzzle.slots, words)
+// `candidates` has each slot's words, which have to fit its pattern.
+pub fn run(puzzle: Grid, candidates: [Candidates]) -> Outcome {
+  var search = Search.new(puzzle.slots, candidates)
   if not search.fill() { return :impossible(search.dead_ends) }
 
   var letters = copy puzzle.letters
@@ -70,12 +70,10 @@ type Search {
   trail: List<(Size, SlotState)> = [],
 }
 
-fn Search.new(slots: [Slot], words: [List<List<u8>>]) -> Search {
+fn Search.new(slots: [Slot], candidates: [Candidates]) -> Search {
   Search {
     crossings: find_crossings(slots),
-    states: List.filled_by(slots.size, slot => SlotState {
-      candidates: Candidates.of(slots[slot].squares.size, words[slot]),
-    }),
+    states: candidates.map(words => SlotState { candidates: words }),
     dead_ends: List.filled(slots.size, 0),
   }
 }

@@ -6,9 +6,17 @@ fn candidates_in(puzzle: Grid, dictionary: [List<u8>]) -> List<List<List<u8>>> {
   puzzle.slots.map(slot => dictionary.filter(word => pattern.fits(slot.read(puzzle.letters), word)))
 }
 
+fn search_for(puzzle: Grid, lists: [List<List<u8>>]) -> Outcome {
+  run(puzzle, packed(puzzle, lists))
+}
+
+fn packed(puzzle: Grid, lists: [List<List<u8>>]) -> List<Candidates> {
+  List.filled_by(lists.size, slot => Candidates.of(puzzle.slots[slot].squares.size, lists[slot]))
+}
+
 fn fill_of(sketch: Str, dictionary: [List<u8>]) -> Text? {
   puzzle = grid.parse(sketch)
-  :filled(letters) = run(puzzle, candidates_in(puzzle, dictionary)) else return none
+  :filled(letters) = search_for(puzzle, candidates_in(puzzle, dictionary)) else return none
   letters.chunks(puzzle.width).map(row => row.utf8_lossy()).join("\n")
 }
 
@@ -18,7 +26,8 @@ test "crossing words agree" {
 
 test "the slot with the fewest candidates goes first" {
   puzzle = grid.parse("...\n###\nC..\n###\n.A.")
-  var search = Search.new(puzzle.slots, candidates_in(puzzle, words("BAT CAT COT HAT")))
+  var search =
+    Search.new(puzzle.slots, packed(puzzle, candidates_in(puzzle, words("BAT CAT COT HAT"))))
   expect search.fill()
   expect search.choices.map(choice => puzzle.slots[choice.slot].name())
     == ["2 across", "3 across", "1 across"]
@@ -38,8 +47,8 @@ test "a word is repeated only when its slot has no other" {
 test "a word that leads nowhere is taken back" {
   puzzle = grid.parse("..\n..")
   same = words("AA BB CC")
-  expect run(puzzle, [same, same, same, words("AB BA CC")]) == :filled(copy "CCCC".bytes)
-  expect run(puzzle, [same, same, same, words("AB BA")]) is :impossible(dead_ends)
+  expect search_for(puzzle, [same, same, same, words("AB BA CC")]) == :filled(copy "CCCC".bytes)
+  expect search_for(puzzle, [same, same, same, words("AB BA")]) is :impossible(dead_ends)
     and dead_ends.sum() == 2
 }
 
@@ -69,7 +78,7 @@ test "a corner that has no fill doesn't make it try every fill of the rest" {
     corner.remove(0)
   })
 
-  expect run(puzzle, candidates) is :impossible(dead_ends) and dead_ends.sum() == 3
+  expect search_for(puzzle, candidates) is :impossible(dead_ends) and dead_ends.sum() == 3
 }
 
 const staggered = """
@@ -108,6 +117,6 @@ test "it finds a fill when one is hidden among wrong words" {
     Set.of(list).keys().sorted()
   })
 
-  expect run(puzzle, candidates) is :filled(letters)
+  expect search_for(puzzle, candidates) is :filled(letters)
     and every i in 0..candidates.size { candidates[i].has(puzzle.slots[i].read(letters)) }
 }
