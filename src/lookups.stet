@@ -67,7 +67,7 @@ pub fn gather(dictionary: Service, patterns: [List<u8>], limits: Limits) -> Gath
           waiting.retain(other => not fits(wanted, other))
           setbacks = Setbacks {}
         }
-        :busy(wait) => setbacks.add("it's busy", wait)
+        :busy(wait) => setbacks.add("the service is busy", wait)
         :down(why, wait) => {
           setbacks.add(why, wait)
           setbacks.outages += 1
@@ -83,19 +83,18 @@ pub fn gather(dictionary: Service, patterns: [List<u8>], limits: Limits) -> Gath
   Gathered { cache, requests, stop: :all_answered }
 }
 
-// The requests that have gone unanswered since the last answer. `why` and `delay` are the latest's.
-type Setbacks { count: Int = 0, outages: Int = 0, why: Text = "", delay: Duration = 0s }
+// The requests that have gone unanswered since the last answer, and how long to wait after them.
+type Setbacks { count: Int = 0, outages: Int = 0, delay: Duration = 0s }
 
 fn Setbacks.add(edit self, why: Str, asked_wait: Duration?) {
+  Log.line("crossfill: a lookup failed: {system.unquoted_line(why)}")
   @count += 1
-  @why = why
   @delay = max(asked_wait else 0s, backoff.delay_after(@count, first: 1s, longest: 1m))
 }
 
 fn wait_for_turn(setbacks: Setbacks) {
   if setbacks.count > 0 {
-    why = system.unquoted_line(setbacks.why)
-    Log.line("crossfill: waiting {setbacks.delay} for the dictionary service: {why}")
+    Log.line("crossfill: trying again in {setbacks.delay}")
     Pace.pause(setbacks.delay)
   }
 

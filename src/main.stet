@@ -2,6 +2,7 @@
 //
 // Fills a crossword grid with words from the dictionary service at DICTIONARY_URL.
 import cli
+import client
 import io
 import rate_limit
 import system
@@ -84,7 +85,9 @@ fn main() -> u8 {
   claim run.calls.size <= 1
 
   options = cli.read<Options>("crossfill") catch e { return cli.report(e) }
-  exit = run(options) catch failure {
+
+  // The lookups report their own failures.
+  exit = with Http = client.new_pool(quiet: true) { run(options) } catch failure {
     say(failure.message)
     failure.exit
   }

@@ -116,6 +116,17 @@ test "a service that fails isn't taken to have no words" {
   })
 }
 
+test "each failed lookup is explained once, even the last that the budget allows" {
+  with_tool(() => {
+    set_peer("dictionary", each(:status(500), :status(429), :drop))
+    run = run_command("--budget 2", input: "C..")
+    expect run.exit_code == 3
+    expect run.stderr.lines() is [first, waiting, second, "crossfill: used 2 of 2 requests"]
+      and [first, second].all(line => line.starts_with("crossfill: a lookup failed: "))
+      and waiting == "crossfill: trying again in 1s"
+  })
+}
+
 test "--rate and --per set the pace" {
   with_tool(() => {
     _ = run_command("--budget 3 --rate 2 --per 10s", input: "..#...#....")
