@@ -36,6 +36,12 @@ pub fn Cache.store(edit self, asked: [u8], words: [List<u8>]) {
   @answers.push(Answer { asked, words: words.filter(word => fits(asked, word) and is_word(word)) })
 }
 
+pub spec fn Cache.has_no_word_for(self, wanted: [u8]) -> Bool {
+  any answer in @answers {
+    agrees(answer.asked, wanted) and every word in answer.words { not agrees(wanted, word) }
+  }
+}
+
 // The words that fit a pattern, or none if only the service could say.
 pub fn Cache.words_for(self, wanted: [u8]) -> List<List<u8>>? {
   claim (result is not none) == @knows(wanted)

@@ -4,7 +4,7 @@ import ./cache { Cache }
 import ./candidates { Candidates }
 import ./grid { Grid, Slot }
 import ./lookups { Limits, Stop }
-import ./pattern { agrees, fits }
+import ./pattern { agrees, fits, is_word }
 import ./search
 import ./service { Service }
 
@@ -29,6 +29,20 @@ pub fn attempt(puzzle: Grid, dictionary: Service, limits: Limits) -> Attempt {
     }
   }
 
+  // A slot is only called wordless if the service answered a pattern that takes it in, and sent no
+  // word for it.
+  claim if succeeds and result.outcome is :lacks_words(wordless, _) {
+    every slot in wordless {
+      any Service.ask(_, asked) returned reply {
+        agrees(asked, slot.read(puzzle.letters))
+          and reply is :words(words)
+          and every word in words {
+            not (is_word(word) and agrees(slot.read(puzzle.letters), word))
+          }
+      }
+    }
+  }
+
   patterns = puzzle.slots.map(slot => slot.read(puzzle.letters))
   gathered = lookups.gather(dictionary, patterns, limits)
   Attempt {
@@ -40,6 +54,9 @@ pub fn attempt(puzzle: Grid, dictionary: Service, limits: Limits) -> Attempt {
 
 fn solve(puzzle: Grid, cache: Cache) -> Outcome {
   claim if result is :filled(letters) { is_valid(puzzle, cache, letters) }
+  claim if result is :lacks_words(wordless, _) {
+    every slot in wordless { cache.has_no_word_for(slot.read(puzzle.letters)) }
+  }
 
   var candidates = List<Candidates>(), wordless = List<Slot>(), unanswered = List<Slot>()
   for slot in puzzle.slots {

@@ -4,7 +4,7 @@ import rate_limit
 import system
 import web
 import ./cache { Cache }
-import ./pattern { agrees, fits }
+import ./pattern { agrees, fits, is_word }
 import ./plan
 import ./service { Service }
 
@@ -36,6 +36,17 @@ pub fn gather(dictionary: Service, patterns: [List<u8>], limits: Limits) -> Gath
     every answer in result.cache.answers {
       every word in answer.words {
         any Service.ask(_, _) returned reply { reply is :words(words) and words.has(word) }
+      }
+    }
+  }
+
+  // Nor does it leave out any that fit.
+  claim if succeeds {
+    every answer in result.cache.answers {
+      any Service.ask(_, asked) returned reply {
+        asked == answer.asked and reply is :words(words) and every word in words {
+          if agrees(asked, word) and is_word(word) { answer.words.has(word) }
+        }
       }
     }
   }
