@@ -19,3 +19,22 @@
 6. The service is never called faster than its limit, or during a wait that it asked for.
 7. I'm never told that a slot has no words, or that my grid has no fill, unless the service's
    answers show it.
+
+## Other rules
+- An entry is a run of two or more white squares. A sketch with a white square that's in no entry,
+  or with no entries, is refused before any request is sent.
+- Case is ignored. A word from the service is dropped if it has anything but A to Z, or doesn't fit
+  the pattern that was asked.
+- Finding a slot with no words doesn't end the lookups, so that one run reports all such slots.
+- Slots whose lookups went unanswered are listed apart from those with no words.
+- If every slot has words but they can't all agree, the report lists the slots that ran out of words
+  in the search, those that did so most often first.
+- A word that's already in the grid is the last to be tried for a slot, but crossings can force it.
+- After a failed request the command waits 1 s, doubling up to 1 minute, or for as long as
+  `Retry-After` says if that's longer.
+- A 429 is retried until the budget is spent. A 408, a 5xx, an unreadable answer, a failed
+  connection or 30 s of silence is retried too, but the fourth of those since the last answer ends
+  the run.
+- Any other status but 200 ends the run at once, even a 404 or a redirect. So does an answer of over
+  16 MB, or a connection that can't ever work, as with an untrusted certificate.
+- The rate limit is counted for each run by itself. Two runs at once don't know of each other.

@@ -1,0 +1,5 @@
+SCENT
+.....
+..S..
+.....
+.....
