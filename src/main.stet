@@ -13,7 +13,10 @@ import ./lookups { Limits }
 import ./report
 import ./service
 
-claim never uses network except [fill.attempt]
+// With main's claims, these make the rules about one round of lookups hold for the whole program.
+claim never uses network except [service.Service.ask]
+claim never uses service.Service.ask except [lookups.gather]
+claim never uses lookups.gather except [run]
 
 // Fills a crossword grid with words from the dictionary service at DICTIONARY_URL.
 data Options {
@@ -82,7 +85,7 @@ fn run(options: Options) -> Exit {
 fn say(message: Str) { Log.line("crossfill: {system.unquoted_line(message)}") }
 
 fn main() -> u8 {
-  claim run.calls.size <= 1
+  claim run.calls.size <= 1 and lookups.gather.calls.size <= 1
 
   options = cli.read<Options>("crossfill") catch e { return cli.report(e) }
 
