@@ -15,7 +15,8 @@ Dictionary is Peers {
     wanted = request.query.get("pattern") else panic("a request has no pattern")
     @asked.push(wanted)
     @times.push(request.at)
-    found = @entries.filter(word => is_match(wanted, word)).map(word => word.utf8_lossy())
+    found =
+      @entries.filter(word => is_match(wanted, word.upper_ascii())).map(word => word.utf8_lossy())
     FakeResponse { body: json.object().put("words", found).finish() }
   }
 }
@@ -54,6 +55,15 @@ test "it prints the fill and its entries" {
 test "one request can fill a grid whose slots are all one length" {
   with_tool(() => {
     expect picture_in(run_command("ring --budget 1")) == "CAT\nO#E\nWIN"
+    expect Peers.asked == ["..."]
+  })
+}
+
+test "crossings don't force a word into the fill twice" {
+  Peers.entries = words("age ago bad bat den dew one pet ten tow")
+  with_tool(() => {
+    run = run_command("--budget 10", input: "BAT\n...\n...")
+    expect (run.exit_code, picture_in(run)) == (0, "BAT\nAGO\nDEW")
     expect Peers.asked == ["..."]
   })
 }
