@@ -29,6 +29,15 @@ pub fn attempt(puzzle: Grid, dictionary: Service, limits: Limits) -> Attempt {
     }
   }
 
+  // No two entries are the same word.
+  claim if succeeds and result.outcome is :filled(letters) {
+    every later in 0..puzzle.slots.size {
+      every earlier in 0..later {
+        puzzle.slots[earlier].read(letters) != puzzle.slots[later].read(letters)
+      }
+    }
+  }
+
   // A slot is only called wordless if the service answered a pattern that takes it in, and sent no
   // word for it.
   claim if succeeds and result.outcome is :lacks_words(wordless, _) {

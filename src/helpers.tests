@@ -34,7 +34,7 @@ pub fn sketch_of(rows: SmallSketch) -> Text {
   rows.map(row => row.map(square => square.text).join("")).join("\n")
 }
 
-// A slow model of a fill, from the spec's words. It shares no code with the program.
+// A slow model of a fill, from the owner's words. It shares no code with the program.
 
 fn entries_of(picture: Str) -> List<List<u8>> {
   rows = picture.lines().map(row => copy row.bytes)
@@ -51,15 +51,18 @@ pub fn is_fill_of(sketch: Str, fill: Str, dictionary: [List<u8>]) -> Bool {
     if not is_right { return false }
   }
 
-  entries_of(fill).all(entry => dictionary.has(entry))
+  has_good_entries(fill, dictionary)
+}
+
+// Whether each entry that has no blank is in the dictionary, and is in the grid just once.
+fn has_good_entries(picture: Str, dictionary: [List<u8>]) -> Bool {
+  whole = entries_of(picture).filter(entry => not entry.has('.'))
+  whole.all(entry => dictionary.has(entry) and whole.count(other => other == entry) == 1)
 }
 
 // Tries A, B and C in every blank.
 pub fn has_fill(sketch: Str, dictionary: [List<u8>]) -> Bool {
-  if entries_of(sketch).any(entry => not entry.has('.') and not dictionary.has(entry)) {
-    return false
-  }
-
+  if not has_good_entries(sketch, dictionary) { return false }
   (before, some(after)) = sketch.cut('.') else return true
   Letter.all.any(letter => has_fill("{before}{letter.text}{after}", dictionary))
 }
