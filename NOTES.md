@@ -1,13 +1,7 @@
 # Notes
 
 ## Open questions
-- **What does the service's API look like?** The spec doesn't say. The command uses the one in
-  README.md, and takes each answer to be the whole list for its pattern. If the real service cuts
-  long lists short, fills are still valid, but the command could give up on a grid that has one.
-- **Should the cache outlast a run?** It doesn't, so a second run pays for its lookups again.
-- **May a word appear twice in a fill?** The spec's rules allow it, so the command does too.
-- **Does a refused or lost request count against the budget?** It does, since the service may
-  have charged for it.
+None.
 
 ## Rules that must always hold
 1. Every across and down entry in my fill is a word that the service confirmed, even one that I
@@ -18,7 +12,9 @@
 5. I never pay again for a pattern that has been answered.
 6. The service is never called faster than its limit, or during a wait that it asked for.
 7. I'm never told that a slot has no words, or that my grid has no fill, unless the service's
-   answers show it.
+   answers show it. If its words give a fill without a repeat, my grid has a fill.
+8. No fill that I'm given has the same word twice, across or down, whether I fixed the entries, the
+   search chose them or crossings forced them.
 
 ## Other rules
 - An entry is a run of two or more white squares. A sketch with a white square that's in no entry,
@@ -29,7 +25,8 @@
 - Slots whose lookups went unanswered are listed apart from those with no words.
 - If every slot has words but they can't all agree, the report lists the slots that ran out of words
   in the search, those that did so most often first.
-- A word that's already in the grid is the last to be tried for a slot, but crossings can force it.
+- Only whole words count as repeats, so CAT and CATS may both appear.
+- The cache lasts for one run, so a second run pays for its lookups again.
 - After a failed request the command waits 1 s, doubling up to 1 minute, or for as long as
   `Retry-After` says if that's longer.
 - A 429 is retried until the budget is spent. A 408, a 5xx, an unreadable answer, a failed

@@ -1,7 +1,8 @@
 # crossfill
 
 Fills a crossword grid with words from a dictionary service that charges for each lookup, without
-going over a budget of requests. If it can't, it says which slots have no possible words.
+going over a budget of requests or using a word twice. If it can't, it says which slots have no
+possible words.
 
 ## Running it
 
@@ -51,13 +52,14 @@ words, but with a third of those words the search often ran until it was stopped
 
 ## What's checked on every run
 
-Before a fill is printed, each entry is checked to be a word that the service sent, and the sketch's
-blocks and letters to be unchanged. It's proved that no fill skips this check. Crossing entries
-share a letter because both are read from the same square.
+Before a fill is printed, each entry is checked to be a word that the service sent and to differ from
+every other entry, and the sketch's blocks and letters to be unchanged. It's proved that no fill
+skips this check. Crossing entries share a letter because both are read from the same square.
 
 ## What's only tested
 
 - Finding the slots in a sketch, reading the service's replies, and printing the results.
 - That each HTTP call reaches the service as at most one request.
-- That the search finds a fill if there is one, and that one request for each length is enough.
+- That the search finds a fill if there's one without a repeat, and that one request for each length
+  is enough.
 - Keeping to the rate limit, and waiting after a refusal.

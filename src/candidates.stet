@@ -30,6 +30,9 @@ pub fn Candidates.words(self) -> List<List<u8>> {
   @joined.chunks(@letters_at.size).map(word => copy word)
 }
 
+// The words, without copying them.
+pub fn Candidates.iter(self) -> ListParts<u8> { @joined.chunks(@letters_at.size) }
+
 // How many of the words have each letter, from A to Z, at this position.
 pub fn Candidates.tally(self, at: Size) -> [Int; 26] {
   var counts = [0; 26]

@@ -89,5 +89,7 @@ fn solve(puzzle: Grid, cache: Cache) -> Outcome {
 // A fill has one letter for each square, and its entries are read from those, so two that cross
 // can't differ.
 fn is_valid(puzzle: Grid, cache: Cache, letters: [u8]) -> Bool {
-  fits(puzzle.letters, letters) and puzzle.slots.all(slot => cache.confirms(slot.read(letters)))
+  fits(puzzle.letters, letters)
+    and puzzle.slots.all(slot => cache.confirms(slot.read(letters)))
+    and grid.first_repeat(puzzle.slots.map(slot => slot.read(letters))) is none
 }

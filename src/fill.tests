@@ -15,6 +15,10 @@ test "the check refuses a changed letter, a moved block, a blank and an unconfir
   expect not is_valid(puzzle, cache, each("ITN#", "ATNO", "AT.#", "ATX#", "AXN#", "ATN", "ATN##"))
 }
 
+test "the check refuses a word that's used twice" {
+  expect not is_valid(grid.parse("A.\n.#"), cache_of([("..", "AT AN")]), each("ATT#", "ANN#"))
+}
+
 test "an entry that the setter fixed needs confirming too" {
   outcome = solve(grid.parse("AX\n.#"), cache_of([("..", "AT AN")]))
   expect outcome is :lacks_words(wordless, []) and names(wordless) == ["1 across"]

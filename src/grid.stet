@@ -18,6 +18,36 @@ pub fn Slot.read(self, letters: [u8]) -> List<u8> {
   @squares.map(square => letters[square])
 }
 
+// The first entry that repeats an earlier one, as the positions of the earlier one and of itself.
+// An entry that has a blank repeats nothing.
+pub fn first_repeat(entries: [List<u8>]) -> (Size, Size)? {
+  claim (result is none) == has_no_repeat(entries)
+  claim if result is some((earlier, later)) {
+    earlier < later < entries.size
+      and entries[earlier] == entries[later]
+      and not entries[later].has(blank)
+      and has_no_repeat(entries[..later])
+  }
+
+  for later, entry in entries {
+    invariant has_no_repeat(entries[..later])
+
+    if not entry.has(blank) and entries[..later].find(entry) is some(earlier) {
+      return (earlier, later)
+    }
+  }
+
+  none
+}
+
+pub spec fn has_no_repeat(entries: [List<u8>]) -> Bool {
+  every later in 0..entries.size {
+    every earlier in 0..later {
+      entries[later].has(blank) or entries[earlier] != entries[later]
+    }
+  }
+}
+
 // `letters` has a block, a blank or a capital for each square, row by row. `slots` is in order of
 // number.
 pub type Grid {

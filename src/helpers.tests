@@ -3,6 +3,11 @@
 // Splits a list such as "CAT COT" into words or patterns.
 pub fn words(list: Str) -> List<List<u8>> { list.words().map(word => copy word.bytes) }
 
+// That many different words: AAS, ABS, ACS and so on.
+pub fn three_letter_words(count: Size) -> List<List<u8>> {
+  List.filled_by(count, n => ['A' + u8(n / 26), 'A' + u8(n % 26), 'S'])
+}
+
 // Generated grids and dictionaries use only three letters, so that words often cross.
 pub table Letter | text: Str {
   a              | "A"

@@ -3,7 +3,9 @@ import json
 import server/scenarios {
   CommandResult, FakeResponse, PeerRequest, Peers, checkpoint, peer_address, run_command, set_peer,
 }
-import ./helpers { SmallSketch, SmallWord, dictionary_of, has_fill, is_fill_of, sketch_of, words }
+import ./helpers {
+  SmallSketch, SmallWord, dictionary_of, has_fill, is_fill_of, sketch_of, three_letter_words, words,
+}
 
 with scenarios
 
@@ -65,6 +67,33 @@ test "crossings don't force a word into the fill twice" {
     run = run_command("--budget 10", input: "BAT\n...\n...")
     expect (run.exit_code, picture_in(run)) == (0, "BAT\nAGO\nDEW")
     expect Peers.asked == ["..."]
+  })
+}
+
+test "a slot leaves a word for another that has no other" {
+  Peers.entries = words("cat cab cot")
+  with_tool(() => {
+    run = run_command("--budget 10", input: "CA.#C.T#.AT")
+    expect (run.exit_code, picture_in(run)) == (0, "CAB#COT#CAT")
+  })
+}
+
+test "a word may be part of another" {
+  Peers.entries = words("cat cats")
+  with_tool(() => {
+    run = run_command("--budget 10", input: "CAT#....")
+    expect (run.exit_code, picture_in(run)) == (0, "CAT#CATS")
+  })
+}
+
+test "twenty slots need twenty words" {
+  sketch = "..." + "#...".repeat(19)
+  with_tool(() => {
+    Peers.entries = three_letter_words(20)
+    run = run_command("--budget 10", input: sketch)
+    expect run.exit_code == 0 and is_fill_of(sketch, picture_in(run), three_letter_words(20))
+    Peers.entries = three_letter_words(19)
+    expect run_command("--budget 10", input: sketch).exit_code == 1
   })
 }
 

@@ -1,12 +1,14 @@
 // Backtracking over words that are already known, so it sends no requests.
 //
 // It places a word in the slot with the fewest candidates, and then drops every candidate that a
-// crossing slot can no longer agree with. If that leaves a slot with none, it takes the word back.
+// crossing slot can no longer agree with. If that leaves a slot with none, or leaves too few for
+// every slot to have a different one, it takes the word back.
 // When a slot has no word left to try, it goes back to the latest choice that's to blame, since
 // trying other words in an unrelated corner would only meet the same dead end again.
 import bitset { BitSet }
 import ./candidates { Candidates, LetterSet, any_letter }
-import ./grid { Grid, Slot }
+import ./grid { Grid, Slot, blank }
+import ./matching { Matching }
 
 pub type Outcome =
   | filled(letters: List<u8>)
@@ -14,7 +16,7 @@ pub type Outcome =
 
 // `candidates` has each slot's words, which have to fit its pattern.
 pub fn run(puzzle: Grid, candidates: [Candidates]) -> Outcome {
-  var search = Search.new(puzzle.slots, candidates)
+  var search = Search.new(puzzle, candidates)
   if not search.fill() { return :impossible(search.dead_ends) }
 
   var letters = copy puzzle.letters
@@ -62,25 +64,35 @@ type SlotState { candidates: Candidates, causes: Causes = BitSet.new(), is_place
 type Choice { slot: Size, untried: List<List<u8>>, trail_size: Size, blame: Causes }
 
 // `trail` has the earlier state of each slot that has changed, oldest first.
+//
+// `matching` has a different candidate for each slot, so once every slot is down to one, no two are
+// the same. It needs no undoing, since taking a word back only gives the slots more candidates.
 type Search {
   crossings: List<List<Crossing>>,
+  is_fixed: List<Bool>,
   states: List<SlotState>,
+  matching: Matching = Matching.new(),
   dead_ends: List<Int>,
   choices: List<Choice> = [],
   trail: List<(Size, SlotState)> = [],
 }
 
-fn Search.new(slots: [Slot], candidates: [Candidates]) -> Search {
+fn Search.new(puzzle: Grid, candidates: [Candidates]) -> Search {
   Search {
-    crossings: find_crossings(slots),
+    crossings: find_crossings(puzzle.slots),
+    is_fixed: puzzle.slots.map(slot => not slot.read(puzzle.letters).has(blank)),
     states: candidates.map(words => SlotState { candidates: words }),
-    dead_ends: List.filled(slots.size, 0),
+    dead_ends: List.filled(puzzle.slots.size, 0),
   }
 }
 
 // Places a word in every slot, or returns false if that can't be done.
 fn Search.fill(edit self) -> Bool {
-  if @propagate(List.filled_by(@states.size, slot => slot)) is not none { return false }
+  slots = List<Size>.filled_by(@states.size, slot => slot)
+  if @propagate(slots) is not none { return false }
+
+  // The setter's own entries go first, so that it's never one of them that's left without a word.
+  if @share_out(slots.sorted_by(slot => not @is_fixed[slot])) is not none { return false }
   while @tightest_open_slot() is some(slot) {
     untried = @ranked_words(slot).reversed()
     @choices.push(Choice { slot, untried, trail_size: @trail.size, blame: @states[slot].causes })
@@ -107,7 +119,6 @@ fn Search.tightest_open_slot(self) -> Size? {
 }
 
 // The slot's candidates, best first: those that leave the crossing slots the most ways to go on.
-// A word that's already in the grid is a last resort.
 fn Search.ranked_words(self, slot: Size) -> List<List<u8>> {
   words = @states[slot].candidates.words()
   if words.size == 1 { return words }
@@ -118,33 +129,57 @@ fn Search.ranked_words(self, slot: Size) -> List<List<u8>> {
     (crossing.at, counts.map(count => F64(count).ln()))
   })
 
-  var used = Set<List<u8>>()
-  for state in @states {
-    if state.candidates.count() == 1 { used.extend(state.candidates.words()) }
-  }
-
   ranked = words.map(word => {
     var room = 0.0
     for (at, by_letter) in weights { room += by_letter[word[at] - 'A'] }
-    (used.has(word), -room, word)
+    (-room, word)
   })
 
-  ranked.sorted_by(((is_used, cost, _)) => (is_used, cost)).map(((_, _, word)) => word)
+  ranked.sorted_by(((cost, _)) => cost).map(((_, word)) => word)
 }
 
-// Moves the latest choice on to a word that leaves every slot a candidate, if it has one left.
+// Moves the latest choice on to a word that leaves every slot one of its own, if it has one left.
 fn Search.place_next_word(edit self) -> Bool {
   depth = @choices.size - 1
   slot = @choices[depth].slot
   while @choices[depth].untried.pop() is some(word) {
     @undo_to(@choices[depth].trail_size)
-    candidates = Candidates.of(word.size, [word])
-    @change(slot, SlotState { candidates, causes: BitSet.of([depth]), is_placed: true })
-    emptied = @propagate(@crossings[slot].map(crossing => crossing.other)) else return true
-    @choices[depth].add_blame(@states[emptied].causes, own_depth: depth)
+    causes = @place(slot, word, depth) else return true
+    @choices[depth].add_blame(causes, own_depth: depth)
   }
 
   false
+}
+
+// Puts the word in the slot. If that's a dead end, it returns the choices that are to blame.
+fn Search.place(edit self, slot: Size, word: [u8], depth: Size) -> Causes? {
+  if @matching.holder_of(word) is some(holder) and holder != slot {
+    is_used = @states[holder].candidates.count() == 1
+    if is_used { return @states[holder].causes }
+  }
+
+  trail_size = @trail.size
+  candidates = Candidates.of(word.size, [word])
+  @change(slot, SlotState { candidates, causes: BitSet.of([depth]), is_placed: true })
+  if @propagate(@crossings[slot].map(crossing => crossing.other)) is some(emptied) {
+    return @states[emptied].causes
+  }
+
+  @share_out(@trail[trail_size..].map(((changed, _)) => changed))
+}
+
+// Finds each of these slots a candidate that no other slot needs. Stops at one that can't have any,
+// and returns the choices that left it and its rivals with so few.
+fn Search.share_out(edit self, slots: [Size]) -> Causes? {
+  for slot in slots {
+    crowd = @matching.assign(slot, other => @states[other].candidates) else continue
+    @dead_ends[slot] += 1
+    var causes = BitSet.new()
+    for rival in crowd { causes.add_all(@states[rival].causes) }
+    return causes
+  }
+
+  none
 }
 
 // Narrows these slots, and then any that cross one that has changed, until all of them agree.

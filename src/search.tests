@@ -1,5 +1,7 @@
 import random
-import ./helpers { SmallSketch, SmallWord, dictionary_of, has_fill, is_fill_of, sketch_of, words }
+import ./helpers {
+  SmallSketch, SmallWord, dictionary_of, has_fill, is_fill_of, sketch_of, three_letter_words, words,
+}
 import ./pattern
 
 fn candidates_in(puzzle: Grid, dictionary: [List<u8>]) -> List<List<List<u8>>> {
@@ -26,8 +28,7 @@ test "crossing words agree" {
 
 test "the slot with the fewest candidates goes first" {
   puzzle = grid.parse("...\n###\nC..\n###\n.A.")
-  var search =
-    Search.new(puzzle.slots, packed(puzzle, candidates_in(puzzle, words("BAT CAT COT HAT"))))
+  var search = Search.new(puzzle, packed(puzzle, candidates_in(puzzle, words("BAT CAT COT HAT"))))
   expect search.fill()
   expect search.choices.map(choice => puzzle.slots[choice.slot].name())
     == ["2 across", "3 across", "1 across"]
@@ -37,18 +38,21 @@ test "the word that leaves its crossings the most candidates is tried first" {
   expect fill_of("..\n.#\n.#", words("AT BE ARM BAT BUS")) == "BE\nA#\nT#"
 }
 
-test "a word is repeated only when its slot has no other" {
+test "a word is never repeated, even when its slot has no other" {
   expect fill_of("...#C..#CAT", words("CAT COT DOG")) == "DOG#COT#CAT"
-  expect fill_of("...#...", words("CAT")) == "CAT#CAT"
+  expect fill_of("...#...", words("CAT")) is none
 }
 
-// Three slots need all four squares to be alike, which AB and BA can't be. But each crossing looks
-// fine until a word is placed.
+// Words for the first three slots of a 2 by 2 grid. They leave GJ, HK or IL for the last one, but
+// each crossing looks fine until a word is placed.
+fn corner_ending_in(last: Str) -> List<List<List<u8>>> {
+  [words("AD BE CF"), words("AG BH CI"), words("DJ EK FL"), words(last)]
+}
+
 test "a word that leads nowhere is taken back" {
   puzzle = grid.parse("..\n..")
-  same = words("AA BB CC")
-  expect search_for(puzzle, [same, same, same, words("AB BA CC")]) == :filled(copy "CCCC".bytes)
-  expect search_for(puzzle, [same, same, same, words("AB BA")]) is :impossible(dead_ends)
+  expect search_for(puzzle, corner_ending_in("GK HJ IL")) == :filled(copy "CFIL".bytes)
+  expect search_for(puzzle, corner_ending_in("GK HJ")) is :impossible(dead_ends)
     and dead_ends.sum() == 2
 }
 
@@ -66,14 +70,9 @@ test "it finds a fill exactly when trying every letter does" (
 test "a corner that has no fill doesn't make it try every fill of the rest" {
   tail = "#...".repeat(40)
   puzzle = grid.parse("..{tail}\n..{"#".repeat(tail.size)}")
-  var corner: List<List<List<u8>>> = [
-    words("AA BB CC"),
-    words("AA BB CC"),
-    words("AA BB CC"),
-    words("AB BC CA"),
-  ]
+  var corner = corner_ending_in("GK HL IJ"), spare = three_letter_words(80)
   candidates = puzzle.slots.map(slot => if slot.squares.size == 3 {
-    words("CAT DOG")
+    spare.split_off(spare.size - 2)
   } else {
     corner.remove(0)
   })
@@ -96,6 +95,15 @@ fn random_letters(edit rng: random.Rng, count: Size) -> List<u8> {
   List.filled_by(count, _ => 'A' + u8(rng.below(10)))
 }
 
+// Letters for the grid's squares that give it no entry twice.
+fn plant_fill(edit rng: random.Rng, puzzle: Grid) -> List<u8> {
+  loop {
+    letters = random_letters(edit rng, puzzle.letters.size)
+    entries = puzzle.slots.map(slot => slot.read(letters))
+    if Set.of(entries).size == entries.size { return letters }
+  }
+}
+
 // The word with its letters moved on by each step through A to J. Together these have every letter
 // at every position, so none can be ruled out until a word is placed.
 fn shifts_of(word: [u8]) -> List<List<u8>> {
@@ -107,7 +115,7 @@ fn shifts_of(word: [u8]) -> List<List<u8>> {
 test "it finds a fill when one is hidden among wrong words" {
   var rng = random.new(each(0..3000))
   puzzle = grid.parse(staggered)
-  planted = random_letters(edit rng, puzzle.letters.size)
+  planted = plant_fill(edit rng, puzzle)
   candidates = puzzle.slots.map(slot => {
     var list = shifts_of(slot.read(planted))
     for _ in 0..3 {

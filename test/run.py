@@ -12,7 +12,7 @@ server = make_server(words, int(os.environ["PORT"]))
 threading.Thread(target=server.serve_forever, daemon=True).start()
 
 
-def crossfill(rows, dictionary, budget):
+def crossfill(rows, dictionary, budget, seconds=60):
     words[:] = dictionary
     server.asked.clear()
     run = subprocess.run(
@@ -21,7 +21,7 @@ def crossfill(rows, dictionary, budget):
         env={**os.environ, "DICTIONARY_URL": f"http://127.0.0.1:{server.server_port}"},
         capture_output=True,
         text=True,
-        timeout=60,
+        timeout=seconds,
     )
     assert len(set(server.asked)) == len(server.asked) <= budget, server.asked
     return run
@@ -32,20 +32,28 @@ def entries_of(rows):
     return [entry for line in lines for entry in line.split("#") if len(entry) > 1]
 
 
-def expect_fill(rows, dictionary, budget):
-    run = crossfill(rows, dictionary, budget)
+def expect_fill(rows, dictionary, budget, seconds=60):
+    run = crossfill(rows, dictionary, budget, seconds)
     assert run.returncode == 0, run
     fill = run.stdout.split("\n\n")[0].split("\n")
     assert [len(row) for row in fill] == [len(row) for row in rows], fill
     for sketched, filled in zip("".join(rows), "".join(fill)):
         assert filled.isalpha() if sketched == "." else filled == sketched, fill
-    assert set(entries_of(fill)) <= {word.upper() for word in dictionary}, fill
+    entries = entries_of(fill)
+    assert set(entries) <= {word.upper() for word in dictionary}, fill
+    assert len(set(entries)) == len(entries), fill
 
 
 english = "cab cat cow ten win ox".split()
 expect_fill(["CA.", ".#.", ".IN"], english, budget=2)
 assert crossfill(["QA.", ".#.", ".IN"], english, budget=9).returncode == 1
 assert crossfill(["...", ".##"], english, budget=1).returncode == 3
+
+# Trying every order of the nineteen words would never end.
+row = ["#".join(["..."] * 20)]
+twenty = [letter + "at" for letter in "abcdefghijklmnopqrst"]
+expect_fill(row, twenty, budget=10, seconds=10)
+assert crossfill(row, twenty[:19], budget=10, seconds=10).returncode == 1
 
 # Random words in which letters are about as common as they are in English.
 chance = random.Random(1)
@@ -72,6 +80,8 @@ lengths = {len(entry) for entry in entries_of(newspaper)}
 large = [word for length in lengths for word in random_words(500_000 // len(lengths), length)]
 expect_fill(newspaper, large, budget=len(lengths))
 
-# A grid of 100 by 100, with some 4,000 slots.
+# A grid of 100 by 100, with some 4,000 slots. Most have four letters, so 3,000 such words are too few.
 vast = ["".join("#" if (x + y) % 5 == 0 and 1 < x + y < 197 else "." for x in range(100)) for y in range(100)]
-expect_fill(vast, [word for length in range(2, 6) for word in random_words(3000, length)], budget=9)
+too_few = [word for length in range(2, 6) for word in random_words(3000, length)]
+assert crossfill(vast, too_few, budget=9).returncode == 1
+expect_fill(vast, too_few + random_words(3000, 4), budget=9)
