@@ -23,8 +23,11 @@ None.
   the pattern that was asked.
 - Finding a slot with no words doesn't end the lookups, so that one run reports all such slots.
 - Slots whose lookups went unanswered are listed apart from those with no words.
-- If every slot has words but they can't all agree, the report lists the slots that ran out of words
-  in the search, those that did so most often first.
+- If every slot has words but they can't all agree, or can only by repeating one, the report lists
+  the slots that ran out of words in the search, those that did so most often first. That list is
+  never empty, and is headed "No possible words that agree with the other entries:".
+- When slots have too few words between them, the one that's left without is listed. That's never
+  an entry that the setter wholly fixed.
 - Only whole words count as repeats, so CAT and CATS may both appear.
 - The cache lasts for one run, so a second run pays for its lookups again.
 - After a failed request the command waits 1 s, doubling up to 1 minute, or for as long as

@@ -114,8 +114,39 @@ test "it lists the slots whose words can't agree with their crossings" {
     expect run.stdout == """
       The grid has no fill.
 
-      No possible words that agree with the crossing entries:
+      No possible words that agree with the other entries:
         1 across: ... (1 dead end)
+
+      """
+  })
+}
+
+test "a grid whose every fill has a repeat has no fill" {
+  Peers.entries = words("bat are ten")
+  with_tool(() => {
+    run = run_command("--budget 10", input: "BAT\n...\n...")
+    expect run.exit_code == 1
+    expect run.stdout == """
+      The grid has no fill.
+
+      No possible words that agree with the other entries:
+        1 down: B.. (1 dead end)
+
+      """
+  })
+}
+
+test "a slot whose only word the setter has used is listed, but not as having no words" {
+  Peers.entries = words("cat Cat")
+  (sketch, slot) = each(("CAT#...", "2 across"), ("...#CAT", "1 across"))
+  with_tool(() => {
+    run = run_command("--budget 10", input: sketch)
+    expect run.exit_code == 1
+    expect run.stdout == """
+      The grid has no fill.
+
+      No possible words that agree with the other entries:
+        {slot}: ... (1 dead end)
 
       """
   })
@@ -217,6 +248,10 @@ test "it fills the grids that the model can, and asks nothing twice" (
     run = run_command("--budget {if is_tight { 2 } else { 12 }}", input: sketch)
     expect run.exit_code == if has_fill(sketch, dictionary) { 0 } else { 1 }
     if run.exit_code == 0 { expect is_fill_of(sketch, picture_in(run), dictionary) }
+    if run.exit_code == 1 {
+      expect run.stdout.lines().any(line => line.starts_with("  "))
+    }
+
     expect Set.of(Peers.asked).size == Peers.asked.size
   })
 }

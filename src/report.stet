@@ -43,7 +43,7 @@ fn show_dead_ends(puzzle: Grid, dead_ends: [Int]) -> Text {
 
   stuck.sort_by(((times, _)) => -times)
   section(
-    "No possible words that agree with the crossing entries",
+    "No possible words that agree with the other entries",
     stuck.map(((times, line)) => "{line} ({times.with_noun("dead end", "dead ends")})"),
   )
 }
