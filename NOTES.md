@@ -19,6 +19,9 @@ None.
 ## Other rules
 - An entry is a run of two or more white squares. A sketch with a white square that's in no entry,
   or with no entries, is refused before any request is sent.
+- So is a sketch in which two wholly fixed entries are the same, if nothing else is wrong with it.
+  Going by number, with across before down, the complaint names the first entry that repeats an
+  earlier one, after that earlier one: "1 across and 2 across are both CAT".
 - Case is ignored. A word from the service is dropped if it has anything but A to Z, or doesn't fit
   the pattern that was asked.
 - Finding a slot with no words doesn't end the lookups, so that one run reports all such slots.

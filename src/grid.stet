@@ -49,7 +49,7 @@ pub spec fn has_no_repeat(entries: [List<u8>]) -> Bool {
 }
 
 // `letters` has a block, a blank or a capital for each square, row by row. `slots` is in order of
-// number.
+// number, with across before down.
 pub type Grid {
   pub readonly width: Int,
   pub readonly letters: List<u8>,
@@ -62,6 +62,7 @@ pub type Problem =
   | bad_square(row: Int, column: Int)
   | uneven_row(row: Int)
   | lone_square(row: Int, column: Int)
+  | repeated_entry(earlier: Text, later: Text, word: Text)
 
 pub fn Problem.message(self) -> Text {
   match self {
@@ -69,6 +70,7 @@ pub fn Problem.message(self) -> Text {
     :bad_square(row, column) => "row {row}, column {column}: expected a letter A to Z, . or #"
     :uneven_row(row) => "row {row} isn't as long as the first row"
     :lone_square(row, column) => "row {row}, column {column}: this square is in no entry"
+    :repeated_entry(earlier, later, word) => "{earlier} and {later} are both {word}"
   }
 }
 
@@ -93,6 +95,12 @@ pub fn parse(sketch: Str) -> Grid {
   }
 
   if slots.is_empty() { fail Problem.no_slots }
+  entries = slots.map(slot => slot.read(letters))
+  if first_repeat(entries) is some((earlier, later)) {
+    word = entries[later].utf8_lossy()
+    fail Problem.repeated_entry(slots[earlier].name(), slots[later].name(), word)
+  }
+
   Grid { width, letters, slots }
 }
 

@@ -1,3 +1,5 @@
+import ./helpers { SmallSketch, has_repeat, sketch_of }
+
 fn Grid.describe(self) -> List<Text> {
   @slots.map(slot => "{slot.name()} {slot.read(@letters).utf8_lossy()}")
 }
@@ -17,6 +19,27 @@ test "a sketch that isn't a grid is refused" {
   expect parse(". .") fails Problem.bad_square(row: 1, column: 2)
   expect parse(each("..\n...", "..\n.", "..\n\n..")) fails Problem.uneven_row(row: 2)
   expect parse(each("..#\n##.", "..#\n##A")) fails Problem.lone_square(row: 2, column: 3)
+}
+
+test "a repeat is named after the entry that it repeats, going by number" {
+  expect parse("AB#AB#AB") fails Problem.repeated_entry("1 across", "2 across", "AB")
+  expect parse("A#AB\nB###") fails Problem.repeated_entry("1 down", "2 across", "AB")
+}
+
+test "the other complaints about a sketch come before a repeat" {
+  expect parse("AB#AB#?") fails Problem.bad_square(row: 1, column: 7)
+  expect parse("AB#AB\n#") fails Problem.uneven_row(row: 2)
+  expect parse("AB#AB#.") fails Problem.lone_square(row: 1, column: 7)
+}
+
+test "a grid is refused exactly when two wholly fixed entries are the same" (rows: SmallSketch) {
+  sketch = sketch_of(rows)
+  _ = parse(sketch) catch problem {
+    if problem is :repeated_entry(_, _, _) { expect has_repeat(sketch) }
+    return
+  }
+
+  expect not has_repeat(sketch)
 }
 
 type Side = Int where 1 <= it <= 5

@@ -59,10 +59,17 @@ pub fn is_fill_of(sketch: Str, fill: Str, dictionary: [List<u8>]) -> Bool {
   has_good_entries(fill, dictionary)
 }
 
-// Whether each entry that has no blank is in the dictionary, and is in the grid just once.
+fn whole_entries_of(picture: Str) -> List<List<u8>> {
+  entries_of(picture).filter(entry => not entry.has('.'))
+}
+
+pub fn has_repeat(picture: Str) -> Bool {
+  whole = whole_entries_of(picture)
+  whole.any(entry => whole.count(other => other == entry) > 1)
+}
+
 fn has_good_entries(picture: Str, dictionary: [List<u8>]) -> Bool {
-  whole = entries_of(picture).filter(entry => not entry.has('.'))
-  whole.all(entry => dictionary.has(entry) and whole.count(other => other == entry) == 1)
+  whole_entries_of(picture).all(entry => dictionary.has(entry)) and not has_repeat(picture)
 }
 
 // Tries A, B and C in every blank.

@@ -229,6 +229,18 @@ test "bad input costs no requests" {
   })
 }
 
+test "a sketch that has an entry twice is bad input" {
+  (sketch, complaint) = each(
+    ("CAT\nA#.\nT..", "1 across and 1 down are both CAT"),
+    ("DOG#cat#CAT#DOG", "2 across and 3 across are both CAT"),
+  )
+  with_tool(() => {
+    expect run_command("--budget 10", input: sketch)
+      == CommandResult { exit_code: 2, stderr: "crossfill: {complaint}\n" }
+    expect Peers.asked.is_empty()
+  })
+}
+
 test "the service's address is required" {
   with_settings([], () => {
     expect run_command("ring --budget 9")
