@@ -1,7 +1,9 @@
 # Notes
 
 ## Open questions
-None.
+- **May a stuck slot go ahead of one with fewer candidates?** The spec says fewest first. The search
+  makes one exception: after it takes back a word that was blamed for a repeat, it goes straight to
+  the slot that was stuck. Without that, some grids that are settled in a second run on and on.
 
 ## Rules that must always hold
 1. Every across and down entry in my fill is a word that the service confirmed, even one that I

@@ -5,6 +5,10 @@
 // every slot to have a different one, it takes the word back.
 // When a slot has no word left to try, it goes back to the latest choice that's to blame, since
 // trying other words in an unrelated corner would only meet the same dead end again.
+//
+// A choice anywhere in the grid can share the blame, just by using up a word. After going back to
+// one of those, the slot that was stuck goes next, whatever its number of candidates. If it's stuck
+// either way, that then shows without trying every mix of the choices in between.
 import bitset { BitSet }
 import ./candidates { Candidates, LetterSet, any_letter }
 import ./grid { Grid, Slot, blank }
@@ -67,6 +71,7 @@ type Choice { slot: Size, untried: List<List<u8>>, trail_size: Size, blame: Caus
 //
 // `matching` has a different candidate for each slot, so once every slot is down to one, no two are
 // the same. It needs no undoing, since taking a word back only gives the slots more candidates.
+// `takers` has the choices that have been blamed for a repeat.
 type Search {
   crossings: List<List<Crossing>>,
   is_fixed: List<Bool>,
@@ -75,6 +80,7 @@ type Search {
   dead_ends: List<Int>,
   choices: List<Choice> = [],
   trail: List<(Size, SlotState)> = [],
+  takers: Causes = BitSet.new(),
 }
 
 fn Search.new(puzzle: Grid, candidates: [Candidates]) -> Search {
@@ -93,12 +99,15 @@ fn Search.fill(edit self) -> Bool {
 
   // The setter's own entries go first, so that it's never one of them that's left without a word.
   if @share_out(slots.sorted_by(slot => not @is_fixed[slot])) is not none { return false }
-  while @tightest_open_slot() is some(slot) {
+  var stuck: Size? = none
+  while (stuck.take() else @tightest_open_slot()) is some(slot) {
+    @takers.remove(@choices.size)
     untried = @ranked_words(slot).reversed()
     @choices.push(Choice { slot, untried, trail_size: @trail.size, blame: @states[slot].causes })
     while not @place_next_word() {
       blame = @choices[@choices.size - 1].blame
       culprit = blame.last() else return false
+      if @takers.has(culprit) { stuck = slot }
       @choices.truncate(culprit + 1)
       @choices[culprit].add_blame(blame, own_depth: culprit)
     }
@@ -155,7 +164,7 @@ fn Search.place_next_word(edit self) -> Bool {
 fn Search.place(edit self, slot: Size, word: [u8], depth: Size) -> Causes? {
   if @matching.holder_of(word) is some(holder) and holder != slot {
     is_used = @states[holder].candidates.count() == 1
-    if is_used { return @states[holder].causes }
+    if is_used { return @blame_for_repeat([holder]) }
   }
 
   trail_size = @trail.size
@@ -174,12 +183,18 @@ fn Search.share_out(edit self, slots: [Size]) -> Causes? {
   for slot in slots {
     crowd = @matching.assign(slot, other => @states[other].candidates) else continue
     @dead_ends[slot] += 1
-    var causes = BitSet.new()
-    for rival in crowd { causes.add_all(@states[rival].causes) }
-    return causes
+    return @blame_for_repeat(crowd)
   }
 
   none
+}
+
+// The choices that left these slots with no words to spare.
+fn Search.blame_for_repeat(edit self, rivals: [Size]) -> Causes {
+  var causes = BitSet.new()
+  for rival in rivals { causes.add_all(@states[rival].causes) }
+  @takers.add_all(causes)
+  causes
 }
 
 // Narrows these slots, and then any that cross one that has changed, until all of them agree.

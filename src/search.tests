@@ -80,6 +80,19 @@ test "a corner that has no fill doesn't make it try every fill of the rest" {
   expect search_for(puzzle, candidates) is :impossible(dead_ends) and dead_ends.sum() == 3
 }
 
+fn pair(first: Int, gap: Int) -> List<u8> { ['A' + u8(first), 'A' + u8((first + gap) % 26)] }
+
+// The corner's gaps can't add up, whichever word it starts from. Each of the 26 separate slots may
+// take one of those words, and so share the blame, in one of 2^26 ways.
+test "nor does it when the rest of the grid uses up the corner's words" {
+  tail = "#..".repeat(26)
+  puzzle = grid.parse("..{tail}\n..{"#".repeat(tail.size)}")
+  corner = List.filled_by(4, gap => List.filled_by(26, first => pair(first, gap)))
+  separate = List<List<List<u8>>>.filled_by(26, first => [pair(first, 0), pair(first, 4)])
+  expect search_for(puzzle, corner[..3] + separate + corner[3..]) is :impossible(dead_ends)
+    and dead_ends.sum() < 26 * 26 * 2
+}
+
 const staggered = """
   ...#....
   ....#...
