@@ -56,6 +56,12 @@ test "a word that leads nowhere is taken back" {
     and dead_ends.sum() == 2
 }
 
+// XA and then YC leave only AAC for the bottom row, so XA shares the blame, though YC came last.
+test "every choice that forced a repeat is taken back in turn" {
+  expect fill_of("X#Y#AAC#YE\n...#######", words("XA XB YC YE AAC AAE BAC BAE"))
+    == "X#Y#AAC#YE\nBAC#######"
+}
+
 test "it finds a fill exactly when trying every letter does" (
   rows: SmallSketch,
   entries: List<SmallWord>,
@@ -139,5 +145,44 @@ test "it finds a fill when one is hidden among wrong words" {
   })
 
   expect search_for(puzzle, candidates) is :filled(letters)
-    and every i in 0..candidates.size { candidates[i].has(puzzle.slots[i].read(letters)) }
+    and is_fill_with(puzzle, candidates, letters)
+}
+
+// Here the slots draw on the same few words, so most dead ends come from a word that's needed
+// twice. Each grid has a fill, which blaming too few choices for such a dead end would miss.
+test "it finds a fill when the slots compete for its words" {
+  var rng = random.new(each(0..300))
+  puzzle = grid.parse(
+    each(
+      "..#..#..#..\n.##.##.##.#",
+      "..#..#..\n..#..#..",
+      "..#...\n#...#.\n..#...",
+      "..#..#..\n.#..#..#\n#..#..#.\n..#..#..",
+    )
+  )
+  planted = plant_fill(edit rng, puzzle)
+  var entries = puzzle.slots.map(slot => slot.read(planted))
+  for _ in 0..rng.below(12) {
+    entries.push_unique(random_letters(edit rng, 2 + rng.below(2)))
+  }
+
+  var candidates = candidates_in(puzzle, entries.sorted())
+
+  // Slots with different letters fixed would each be able to take only some of the words.
+  keep_one_in = 1 + rng.below(3)
+  for index, slot in puzzle.slots {
+    candidates[index].retain(word => word == slot.read(planted) or rng.below(keep_one_in) == 0)
+  }
+
+  expect search_for(puzzle, candidates) is :filled(letters)
+    and is_fill_with(puzzle, candidates, letters)
+}
+
+fn is_fill_with(puzzle: Grid, candidates: [List<List<u8>>], letters: [u8]) -> Bool {
+  entries = puzzle.slots.map(slot => slot.read(letters))
+  for slot, entry in entries {
+    if not candidates[slot].has(entry) { return false }
+  }
+
+  Set.of(entries).size == entries.size
 }
