@@ -30,8 +30,6 @@ pub fn first_repeat(entries: [List<u8>]) -> (Size, Size)? {
   }
 
   for later, entry in entries {
-    invariant has_no_repeat(entries[..later])
-
     if not entry.has(blank) and entries[..later].find(entry) is some(earlier) {
       return (earlier, later)
     }
