@@ -14,7 +14,7 @@
 5. I never pay again for a pattern that has been answered.
 6. The service is never called faster than its limit, or during a wait that it asked for.
 7. I'm never told that a slot has no words, or that my grid has no fill, unless the service's
-   answers show it. If its words give a fill without a repeat, my grid has a fill.
+   answers show it. They don't if its words give a fill without a repeat.
 8. No fill that I'm given has the same word twice, across or down, whether I fixed the entries, the
    search chose them or crossings forced them.
 

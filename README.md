@@ -11,7 +11,8 @@ possible words.
     DICTIONARY_URL=http://127.0.0.1:8080 out/crossfill --budget 10 examples/sketch.txt
 
 A sketch has a line for each row, with letters A to Z, `.` for a blank and `#` for a block. With no
-file, it's read from standard input. The fill is printed with a list of its entries.
+file, it's read from standard input. No two of its fixed entries may be the same. The fill is
+printed with a list of its entries.
 
     SCENT        SCENT
     .....        CANOE
@@ -59,6 +60,7 @@ skips this check. Crossing entries share a letter because both are read from the
 ## What's only tested
 
 - Finding the slots in a sketch, reading the service's replies, and printing the results.
+- Refusing a sketch that has an entry twice.
 - That each HTTP call reaches the service as at most one request.
 - That the search finds a fill if there's one without a repeat, and that one request for each length
   is enough.
