@@ -46,13 +46,69 @@ pub spec fn has_no_repeat(entries: [List<u8>]) -> Bool {
   }
 }
 
-// `letters` has a block, a blank or a capital for each square, row by row. `slots` is in order of
-// number, with across before down.
+// Whether `second` is just right of `first` in the same row, or just below it.
+pub spec fn is_next(width: Int, direction: Direction, first: Int, second: Int) -> Bool {
+  match direction {
+    :across => second == first + 1 and width > 0 and second % width != 0
+    :down => second == first + width
+  }
+}
+
+// Whether these are white squares in a line, with a block or the grid's edge at each end.
+pub spec fn is_run(letters: [u8], width: Int, direction: Direction, squares: [Size]) -> Bool {
+  squares.size > 0
+    and (every square in squares { square < letters.size and letters[square] != block })
+    and (every i in 1..squares.size { is_next(width, direction, squares[i - 1], squares[i]) })
+    and every other, letter in letters {
+      letter == block
+        or not (is_next(width, direction, other, squares[0])
+          or is_next(width, direction, squares[squares.size - 1], other))
+    }
+}
+
+// Whether the slots are the runs of two or more squares: all of those, and nothing else.
+pub spec fn are_slots_of(slots: [Slot], letters: [u8], width: Int) -> Bool {
+  (every slot in slots {
+    slot.squares.size >= 2 and is_run(letters, width, slot.direction, slot.squares)
+  })
+    and every direction: Direction {
+      every squares: List<Size> {
+        if squares.size >= 2 and is_run(letters, width, direction, squares) {
+          any slot in slots { slot.direction == direction and slot.squares == squares }
+        }
+      }
+    }
+}
+
+// Whether the slots go by their first squares, with across before down, so that none comes twice.
+// They're numbered from 1, and two that begin in one square share a number.
+pub spec fn are_numbered(slots: [Slot]) -> Bool {
+  (every slot in slots { slot.squares.size > 0 })
+    and (slots.size == 0 or slots[0].number == 1)
+    and every i in 1..slots.size {
+      (previous, slot) = (slots[i - 1], slots[i])
+      if previous.squares[0] == slot.squares[0] {
+        slot.number == previous.number and previous.direction is :across and slot.direction is :down
+      } else {
+        slot.number == previous.number + 1 and previous.squares[0] < slot.squares[0]
+      }
+    }
+}
+
+// `letters` has a block, a blank or a capital for each square, row by row.
 pub type Grid {
   pub readonly width: Int,
   pub readonly letters: List<u8>,
   pub readonly slots: List<Slot>,
 }
+  claim @width > 0 and @letters.size % @width == 0
+  claim every letter in @letters { letter == block or letter == blank or 'A' <= letter <= 'Z' }
+  claim are_slots_of(@slots, @letters, @width) and are_numbered(@slots)
+
+  // No white square is left out.
+  claim every square, letter in @letters {
+    letter == block or any slot in @slots { slot.squares.has(square) }
+  }
 
 // Rows and columns count from 1.
 pub type Problem =
@@ -72,12 +128,24 @@ pub fn Problem.message(self) -> Text {
   }
 }
 
+fn rows_of(sketch: Str) -> List<Text> {
+  sketch.trim_prefix("\u{feff}").trim().lines().map(line => line.trim().upper_ascii())
+}
+
 // Reads a sketch, which has a line for each row.
 pub fn parse(sketch: Str) -> Grid {
-  rows = sketch.trim_prefix("\u{feff}").trim().lines().map(line => line.trim().upper_ascii())
+  claim if succeeds {
+    result.letters == rows_of(sketch).flat_map(row => row.bytes)
+      and every row in rows_of(sketch) { row.size == result.width }
+  }
+
+  rows = rows_of(sketch)
   width = rows.first()?.size else fail Problem.no_slots
   var letters = List<u8>()
   for index, row in rows {
+    invariant letters.size == index * width
+    invariant every letter in letters { letter == block or letter == blank or 'A' <= letter <= 'Z' }
+
     if row.bytes.find_where(square => square is not (grid.block | grid.blank | 'A'..='Z'))
         is some(at) {
       fail Problem.bad_square(row: index + 1, column: at + 1)
@@ -104,14 +172,35 @@ pub fn parse(sketch: Str) -> Grid {
 
 // Numbers the slots as a newspaper does, so two that begin in one square share a number.
 fn find_slots(letters: [u8], width: Int) -> List<Slot> {
+  proved require letters.size == 0 or (width > 0 and letters.size % width == 0)
+  claim are_slots_of(result, letters, width) and are_numbered(result)
+
   var slots = List<Slot>(), number = 1
   for start in 0..letters.size {
-    earlier = slots.size
-    for direction in Direction.all {
-      squares = run_from(letters, width, start, direction)
-      if squares.size >= 2 { slots.push(Slot { number, direction, squares }) }
+    invariant are_numbered(slots)
+    invariant number == if slots.size == 0 { 1 } else { slots[slots.size - 1].number + 1 }
+    invariant every slot in slots {
+      slot.squares.size >= 2
+        and slot.squares[0] < start
+        and is_run(letters, width, slot.direction, slot.squares)
     }
 
+    invariant every direction: Direction {
+      every squares: List<Size> {
+        if squares.size >= 2 and squares[0] < start and is_run(letters, width, direction, squares) {
+          any slot in slots { slot.direction == direction and slot.squares == squares }
+        }
+      }
+    }
+
+    earlier = slots.size
+    across = run_from(letters, width, start, :across)
+    down = run_from(letters, width, start, :down)
+    if across.size >= 2 {
+      slots.push(Slot { number, direction: :across, squares: across })
+    }
+
+    if down.size >= 2 { slots.push(Slot { number, direction: :down, squares: down }) }
     if slots.size > earlier { number += 1 }
   }
 
@@ -120,26 +209,59 @@ fn find_slots(letters: [u8], width: Int) -> List<Slot> {
 
 // The run of white squares that begins at `start`, which is empty if none begins there.
 fn run_from(letters: [u8], width: Int, start: Size, direction: Direction) -> List<Size> {
-  column = start % width
-  (first, end, step) = match direction {
-    :across => (start - column, start - column + width, 1)
-    :down => (column, letters.size, width)
+  proved require width > 0 and start < letters.size
+  claim result.size == 0 or (result[0] == start and is_run(letters, width, direction, result))
+  claim every squares: List<Size> {
+    if is_run(letters, width, direction, squares) and squares[0] == start { result == squares }
   }
 
-  if start > first and letters[start - step] != block { return [] }
-  var squares = List<Size>(), square = start
-  while square < end and letters[square] != block {
-    squares.push(square)
+  step = if direction is :across { 1 } else { width }
+  if letters[start] == block or are_joined(letters, width, direction, start - step, start) {
+    return []
+  }
+
+  var squares: List<Size> = [start], square = start
+  while are_joined(letters, width, direction, square, square + step) {
+    invariant squares.size > 0 and squares[0] == start and squares[squares.size - 1] == square
+    invariant every each in squares { each < letters.size and letters[each] != block }
+    invariant every i in 1..squares.size { is_next(width, direction, squares[i - 1], squares[i]) }
+    invariant every run: List<Size> {
+      if is_run(letters, width, direction, run) and run[0] == start { squares.is_prefix_of(run) }
+    }
+
     square += step
+    squares.push(square)
   }
 
   squares
 }
 
+// Whether both squares are white, and the second comes next after the first.
+fn are_joined(letters: [u8], width: Int, direction: Direction, first: Int, second: Int) -> Bool {
+  first >= 0
+    and second < letters.size
+    and letters[first] != block
+    and letters[second] != block
+    and (direction is :down or second % width != 0)
+}
+
 // No word could give a letter to a white square that's in no slot, or confirm one that it has.
 fn find_lone_square(letters: [u8], slots: [Slot]) -> Size? {
+  claim if result is none {
+    every square, letter in letters {
+      letter == block or any slot in slots { slot.squares.has(square) }
+    }
+  }
+
   var is_settled = letters.map(letter => letter == block)
   for slot in slots {
+    invariant is_settled.size == letters.size
+    invariant every square, letter in letters {
+      if is_settled[square] {
+        letter == block or any user in slots { user.squares.has(square) }
+      }
+    }
+
     for square in slot.squares { is_settled[square] = true }
   }
 
