@@ -27,7 +27,9 @@ pub fn Service.ask(self, wanted: [u8]) -> Reply {
   // It has no retries, and keeps no connection, since it resends a GET if a kept one is closed.
   network = web.Network { reuse: :never }
   client = web.Client { site: @site, auth: @auth, timeout: 30s, network }
-  match client.send("/words?pattern={wanted.utf8_lossy()}", web.Request {}) {
+
+  // Without `truncate_body`, a refusal whose body broke off would lose its Retry-After.
+  match client.send("/words?pattern={wanted.utf8_lossy()}", web.Request { truncate_body: true }) {
     :response(response) => read_response(response)
     failure => if can_pass(failure) {
       :down(failure.describe(), wait: none)
@@ -48,10 +50,15 @@ fn can_pass(failure: web.SendResult) -> Bool {
 // Only a 200 with a list is an answer. A 404 may come from a wrong URL, so it doesn't mean that
 // there are no words.
 fn read_response(response: web.Response) -> Reply {
+  // A refusal that broke off is `truncated` too, but comes with no body.
+  if response.truncated and not response.body.is_empty() {
+    return :refused("its answer is too large")
+  }
+
   wait = response.retry_after(Clock.now(), limit: forever)
   why = "it answered with status {response.status}"
   match response.status {
-    200 => read_words(response.body)
+    200 => read_words(response.body, wait)
     429 => :busy(wait)
     408 | 500..=599 => :down(why, wait)
     else => :refused(why)
@@ -59,9 +66,9 @@ fn read_response(response: web.Response) -> Reply {
 }
 
 // A body that isn't JSON may just have been cut off.
-fn read_words(body: [u8]) -> Reply {
+fn read_words(body: [u8], wait: Duration?) -> Reply {
   list = json.decode<WordList>(body) catch e {
-    return :down("its answer isn't a list of words: {e}", wait: none)
+    return :down("its answer isn't a list of words: {e}", wait)
   }
 
   // A list may have both "polish" and "Polish", which the search would otherwise try twice.

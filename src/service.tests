@@ -82,3 +82,15 @@ test "a request isn't sent again when a server that keeps connections open hangs
   )
   expect run.result is some((:words(_), :down(_, _))) and requests == 2
 }
+
+test "a refusal counts even if its body breaks off" {
+  rest = "No\r\nretry-after: 90\r\ncontent-length: 99\r\n\r\nSlow"
+  expect reply_to(raw("HTTP/1.1 429 {rest}")) == :busy(90s)
+  expect reply_to(raw("HTTP/1.1 503 {rest}")) == :down("it answered with status 503", 90s)
+  expect reply_to(raw("HTTP/1.1 403 {rest}")) == :refused("it answered with status 403")
+}
+
+test "an answer that can't be read may still say how long to wait" {
+  expect reply_to(raw("HTTP/1.1 200 OK\r\nretry-after: 90\r\n\r\n<html>")) is :down(_, wait)
+    and wait == 90s
+}

@@ -49,6 +49,11 @@ expect_fill(["CA.", ".#.", ".IN"], english, budget=2)
 assert crossfill(["QA.", ".#.", ".IN"], english, budget=9).returncode == 1
 assert crossfill(["...", ".##"], english, budget=1).returncode == 3
 
+# An answer may have 16 MB, and one that has more isn't worth another request.
+longest = 16 * 2**20 // len('"cat", ') - 2
+expect_fill(["..."], ["cat"] * longest, budget=9)
+assert crossfill(["..."], ["cat"] * (longest + 1), budget=9).returncode == 4 and server.asked == ["..."]
+
 # Trying every order of the nineteen words would never end.
 row = ["#".join(["..."] * 20)]
 twenty = [letter + "at" for letter in "abcdefghijklmnopqrst"]
