@@ -4,7 +4,7 @@ import rate_limit
 import system
 import web
 import ./cache { Cache }
-import ./pattern { agrees, fits, is_word }
+import ./pattern { agrees, fits, is_pattern, is_word }
 import ./plan
 import ./service { Service }
 
@@ -22,6 +22,7 @@ port Pace = rate_limit.Limiter
 
 // Asks until every one of the patterns has an answer, or no more can be asked.
 pub fn gather(dictionary: Service, patterns: [List<u8>], limits: Limits) -> Gathered {
+  proved require every wanted in patterns { is_pattern(wanted) }
   claim web.Http.send.calls.size <= limits.budget
 
   // Nothing is asked that an earlier answer covers.
@@ -60,6 +61,7 @@ pub fn gather(dictionary: Service, patterns: [List<u8>], limits: Limits) -> Gath
   var cache = Cache.new(), waiting = copy patterns, requests: Size = 0, setbacks = Setbacks {}
   with Pace = rate_limit.Limiter.new(limits.rate) {
     while not waiting.is_empty() {
+      invariant every wanted in waiting { is_pattern(wanted) }
       invariant every wanted in patterns { waiting.has(wanted) or cache.knows(wanted) }
       invariant every Service.ask(_, earlier) returned reply {
         if reply is :words(_) {

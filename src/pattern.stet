@@ -1,6 +1,10 @@
 // A pattern has a capital for each fixed letter of a slot and a blank for each open one, as in C.T.
 import ./grid { blank }
 
+pub spec fn is_pattern(text: [u8]) -> Bool {
+  every square in text { square == blank or 'A' <= square <= 'Z' }
+}
+
 pub spec fn agrees(pattern: [u8], word: [u8]) -> Bool {
   word.size == pattern.size
     and every i in 0..pattern.size { pattern[i] == blank or pattern[i] == word[i] }

@@ -2,7 +2,9 @@
 import error
 import json { Json }
 import settings
+import time
 import web
+import ./pattern { is_pattern }
 
 pub data Service { site: web.Site, auth: web.Auth? = none }
 
@@ -21,7 +23,25 @@ pub type Reply =
 data WordList is Json { words: List<Text> }
 
 pub fn Service.ask(self, wanted: [u8]) -> Reply {
+  proved require is_pattern(wanted)
   claim web.Http.send.calls.size <= 1
+
+  // The request is a GET of this pattern, at the service's address.
+  claim before web.Http.send(url, _, request) {
+    request.method == "GET" and @site.has_address(path_for(wanted), url)
+  }
+
+  // Words only come from the list in a 200, and none of that list is left out.
+  claim if result is :words(words) {
+    any web.Client.send returned :response(response) { is_listing(response, words) }
+  }
+
+  // A Retry-After is passed on, unless there's to be no other try.
+  claim every web.Client.send returned sent {
+    if sent is :response(response) and result is :busy(wait) | :down(_, wait) {
+      wait == asked_wait(response)
+    }
+  }
 
   // Every request has to be counted against the budget, so the client mustn't make any of its own.
   // It has no retries, and keeps no connection, since it resends a GET if a kept one is closed.
@@ -29,13 +49,33 @@ pub fn Service.ask(self, wanted: [u8]) -> Reply {
   client = web.Client { site: @site, auth: @auth, timeout: 30s, network }
 
   // Without `truncate_body`, a refusal whose body broke off would lose its Retry-After.
-  match client.send("/words?pattern={wanted.utf8_lossy()}", web.Request { truncate_body: true }) {
+  match client.send(path_for(wanted), web.Request { truncate_body: true }) {
     :response(response) => read_response(response)
     failure => if can_pass(failure) {
       :down(failure.describe(), wait: none)
     } else {
       :refused(failure.describe())
     }
+  }
+}
+
+fn path_for(wanted: [u8]) -> Url {
+  proved require is_pattern(wanted)
+  claim result.as_str() == "/words?pattern=" + wanted
+
+  "/words?pattern={wanted.utf8_lossy()}"
+}
+
+// Whether the response is a 200 that lists these words, in any case, and no others.
+spec fn is_listing(response: web.Response, words: [List<u8>]) -> Bool {
+  response.status == 200 and any list: WordList {
+    json.means(json.unmarked(response.body), list)
+      and (every word in words {
+        any listed in list.words { word == listed.upper_ascii() }
+      })
+      and every listed in list.words {
+        any word in words { word == listed.upper_ascii() }
+      }
   }
 }
 
@@ -55,7 +95,7 @@ fn read_response(response: web.Response) -> Reply {
     return :refused("its answer is too large")
   }
 
-  wait = response.retry_after(Clock.now(), limit: forever)
+  wait = asked_wait(response)
   why = "it answered with status {response.status}"
   match response.status {
     200 => read_words(response.body, wait)
@@ -63,6 +103,12 @@ fn read_response(response: web.Response) -> Reply {
     408 | 500..=599 => :down(why, wait)
     else => :refused(why)
   }
+}
+
+// A Retry-After that's a date goes by the service's clock, and ours may be ahead of that.
+fn asked_wait(response: web.Response) -> Duration? {
+  service_time = time.parse_http(response.header("date") else "", response.received_at)
+  response.retry_after(service_time else response.received_at, limit: forever)
 }
 
 // A body that isn't JSON may just have been cut off.

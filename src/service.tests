@@ -94,3 +94,16 @@ test "an answer that can't be read may still say how long to wait" {
   expect reply_to(raw("HTTP/1.1 200 OK\r\nretry-after: 90\r\n\r\n<html>")) is :down(_, wait)
     and wait == 90s
 }
+
+test "a wait that's given as a date is counted from the response" {
+  retry_at = time.format_http(Clock.now() + 90s)
+  expect reply_to(raw("HTTP/1.1 429 No\r\nretry-after: {retry_at}\r\n\r\n")) is :busy(some(wait))
+    and 89s <= wait <= 90s
+}
+
+test "it's counted by the service's own clock, which may be far from ours" {
+  service_now = Clock.now() + each(-1h, 1h)
+  (date, retry_at) = (time.format_http(service_now), time.format_http(service_now + 90s))
+  expect reply_to(raw("HTTP/1.1 429 No\r\ndate: {date}\r\nretry-after: {retry_at}\r\n\r\n"))
+    == :busy(90s)
+}
