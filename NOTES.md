@@ -36,10 +36,12 @@
 - Only whole words count as repeats, so CAT and CATS may both appear.
 - The cache lasts for one run, so a second run pays for its lookups again.
 - After a failed request the command waits 1 s, doubling up to 1 minute, or for as long as
-  `Retry-After` says if that's longer.
+  `Retry-After` says if that's longer, even if the response's body broke off. A date there goes by
+  the response's `Date` header, or by the local clock if it has none.
 - A 429 is retried until the budget is spent. A 408, a 5xx, an unreadable answer, a failed
   connection or 30 s of silence is retried too, but the fourth of those since the last answer ends
   the run.
 - Any other status but 200 ends the run at once, even a 404 or a redirect. So does an answer of over
   16 MB, or a connection that can't ever work, as with an untrusted certificate.
+- A request counts against the rate limit until a whole period after it has ended.
 - The rate limit is counted for each run by itself. Two runs at once don't know of each other.

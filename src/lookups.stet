@@ -4,9 +4,10 @@ import rate_limit
 import system
 import web
 import ./cache { Cache }
+import ./pace { Pace, count_recent, read_clock }
 import ./pattern { agrees, fits, is_pattern, is_word }
 import ./plan
-import ./service { Service }
+import ./service { Reply, Service }
 
 // How many times in a row the service may be down before it's given up on. Being busy doesn't
 // count.
@@ -18,12 +19,24 @@ pub type Stop = all_answered | budget_spent | service_failed(why: Text)
 
 pub data Gathered { cache: Cache, requests: Size, stop: Stop }
 
-port Pace = rate_limit.Limiter
-
 // Asks until every one of the patterns has an answer, or no more can be asked.
 pub fn gather(dictionary: Service, patterns: [List<u8>], limits: Limits) -> Gathered {
   proved require every wanted in patterns { is_pattern(wanted) }
   claim web.Http.send.calls.size <= limits.budget
+
+  // As each request starts, fewer than the limit have ended in the last period, and every wait that
+  // the service asked for is over.
+  claim never uses Service.ask except [exchange]
+  claim before exchange(_, _) {
+    last read_clock() returned now
+      and count_recent(ends_so_far(), now, limits.rate) < limits.rate.n
+      and every exchange(_, _) returned earlier { now >= earlier.end + earlier.reply.wait() }
+  }
+
+  // A refusal that won't pass is the last request.
+  claim before exchange(_, _) {
+    every exchange(_, _) returned earlier { earlier.reply is not :refused(_) }
+  }
 
   // Nothing is asked that an earlier answer covers.
   claim before Service.ask(_, wanted) {
@@ -59,41 +72,67 @@ pub fn gather(dictionary: Service, patterns: [List<u8>], limits: Limits) -> Gath
   claim if succeeds and result.stop is :budget_spent { Service.ask.calls.size == limits.budget }
 
   var cache = Cache.new(), waiting = copy patterns, requests: Size = 0, setbacks = Setbacks {}
-  with Pace = rate_limit.Limiter.new(limits.rate) {
-    while not waiting.is_empty() {
-      invariant every wanted in waiting { is_pattern(wanted) }
-      invariant every wanted in patterns { waiting.has(wanted) or cache.knows(wanted) }
-      invariant every Service.ask(_, earlier) returned reply {
-        if reply is :words(_) {
-          every other in waiting { not agrees(earlier, other) }
-        }
-      }
-
-      if requests == limits.budget { return Gathered { cache, requests, stop: :budget_spent } }
-
-      wait_for_turn(setbacks)
-      wanted = plan.next_lookup(waiting, limits.budget - requests)
-      requests += 1
-      match dictionary.ask(wanted) {
-        :words(words) => {
-          cache.store(wanted, words)
-          waiting.retain(other => not fits(wanted, other))
-          setbacks = Setbacks {}
-        }
-        :busy(wait) => setbacks.add("the service is busy", wait)
-        :down(why, wait) => {
-          setbacks.add(why, wait)
-          setbacks.outages += 1
-          if setbacks.outages == max_outages {
-            return Gathered { cache, requests, stop: :service_failed(why) }
-          }
-        }
-        :refused(why) => return Gathered { cache, requests, stop: :service_failed(why) }
+  var pace = Pace.new(limits.rate)
+  while not waiting.is_empty() {
+    invariant every wanted in waiting { is_pattern(wanted) }
+    invariant every wanted in patterns { waiting.has(wanted) or cache.knows(wanted) }
+    invariant every Service.ask(_, earlier) returned reply {
+      if reply is :words(_) {
+        every other in waiting { not agrees(earlier, other) }
       }
     }
+
+    invariant pace.limit == limits.rate and pace.ends == ends_so_far()
+    invariant every exchange(_, _) returned earlier {
+      pace.paused_until >= earlier.end + earlier.reply.wait()
+    }
+
+    if requests == limits.budget { return Gathered { cache, requests, stop: :budget_spent } }
+
+    if setbacks.count > 0 { Log.line("crossfill: trying again in {setbacks.delay}") }
+    pace.wait_for_turn()
+    wanted = plan.next_lookup(waiting, limits.budget - requests)
+    requests += 1
+    Exchange { reply, end } = exchange(dictionary, wanted)
+    match reply {
+      :words(words) => {
+        cache.store(wanted, words)
+        waiting.retain(other => not fits(wanted, other))
+        setbacks = Setbacks {}
+      }
+      :busy(wait) => setbacks.add("the service is busy", wait)
+      :down(why, wait) => {
+        setbacks.add(why, wait)
+        setbacks.outages += 1
+        if setbacks.outages == max_outages {
+          return Gathered { cache, requests, stop: :service_failed(why) }
+        }
+      }
+      :refused(why) => return Gathered { cache, requests, stop: :service_failed(why) }
+    }
+
+    pace.count_request(end, pause: setbacks.delay)
   }
 
   Gathered { cache, requests, stop: :all_answered }
+}
+
+// A reply, and a time by which it had arrived.
+type Exchange { reply: Reply, end: MonotonicTime }
+
+fn exchange(dictionary: Service, wanted: [u8]) -> Exchange {
+  proved require is_pattern(wanted)
+  claim Service.ask.calls.size <= 1
+  claim after Service.ask(_, _) returned reply {
+    reply == result.reply and last read_clock() returned end and end == result.end
+  }
+
+  reply = dictionary.ask(wanted)
+  Exchange { reply, end: read_clock() }
+}
+
+spec fn ends_so_far() -> List<MonotonicTime> {
+  exchange.calls.map(call => call.result?.end else MonotonicTime.distant_future())
 }
 
 // The requests that have gone unanswered since the last answer, and how long to wait after them.
@@ -103,13 +142,4 @@ fn Setbacks.add(edit self, why: Str, asked_wait: Duration?) {
   Log.line("crossfill: a lookup failed: {system.unquoted_line(why)}")
   @count += 1
   @delay = max(asked_wait else 0s, backoff.delay_after(@count, first: 1s, longest: 1m))
-}
-
-fn wait_for_turn(setbacks: Setbacks) {
-  if setbacks.count > 0 {
-    Log.line("crossfill: trying again in {setbacks.delay}")
-    Pace.pause(setbacks.delay)
-  }
-
-  rate_limit.wait_for_turn(Pace)
 }

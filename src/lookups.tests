@@ -94,12 +94,15 @@ test "a refusal that won't pass ends the lookups at once" {
 }
 
 type Budget = Int where 0 <= it <= 14
+type ConnectMs = Int where 0 <= it <= 5000
 
 test "whatever the server does, the budget and its limits hold, and nothing is bought twice" (
   moves: List<Move>,
   budget: Budget,
+  connect_ms: List<ConnectMs>,
 ) {
-  (gathered, heard) = gather_from(moves, "C.. C.T D.G .O. .. .... B... .....", budget)
+  server = Server { port: 80, dials: connect_ms.map(ms => :delay(ms)) }
+  (gathered, heard) = gather_from(moves, "C.. C.T D.G .O. .. .... B... .....", budget, server)
   expect heard.size == gathered.requests <= budget
   for i, request in heard {
     if i >= 2 { expect request.at_ms - heard[i - 2].at_ms >= 1000 }
@@ -108,4 +111,10 @@ test "whatever the server does, the budget and its limits hold, and nothing is b
       if request.move == :busy_for_90s { expect later.at_ms - request.at_ms >= 90_000 }
     }
   }
+}
+
+test "a request that was slow to connect doesn't bunch up with the next ones" {
+  server = Server { port: 80, dials: [:delay(3000), :delay(0)] }
+  (_, heard) = gather_from([], ".. ... ....", server: server)
+  expect heard[2].at_ms - heard[0].at_ms >= 1000
 }

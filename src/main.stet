@@ -65,6 +65,9 @@ fn read_grid(file: cli.File?) -> grid.Grid {
 
 fn run(options: Options) -> Exit {
   claim web.Http.send.calls.size <= options.budget
+  claim before lookups.gather(_, _, limits) {
+    limits.rate.n == options.rate and limits.rate.per == options.per
+  }
 
   dictionary = service.from_settings() catch e { fail Failure { exit: :bad_input, message: "{e}" } }
   puzzle = read_grid(options.sketch)

@@ -20,6 +20,11 @@ pub type Reply =
   | down(why: Text, wait: Duration?)  // another try may work
   | refused(why: Text)                // another try would only waste the budget
 
+// How long the service asked to be left alone.
+pub spec fn Reply.wait(self) -> Duration {
+  if self is :busy(some(wait)) | :down(_, some(wait)) { wait } else { 0s }
+}
+
 data WordList is Json { words: List<Text> }
 
 pub fn Service.ask(self, wanted: [u8]) -> Reply {

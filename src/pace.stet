@@ -1,0 +1,75 @@
+// When the next request may be sent.
+//
+// The service counts a request when it arrives, which may be at any time until its answer does. So
+// a request is counted from when it ends. A `rate_limit.Limiter` would count it from when it
+// starts, and one that was slow to connect would then arrive together with the next.
+import rate_limit { Window, WindowLimit, micros_of }
+import tasks
+
+// `ends` has the time at which each request so far ended.
+pub type Pace {
+  pub readonly limit: WindowLimit,
+  pub readonly ends: ProofOnly<List<MonotonicTime>>,
+  pub readonly paused_until: MonotonicTime,
+  window: Window,
+}
+  claim @window.is_well_formed(@limit) and @window.last_seen_micros() <= micros_of(@paused_until)
+
+  // The window never forgets a request too soon.
+  claim every now: MonotonicTime {
+    if now >= @paused_until {
+      count_recent(@ends, now, @limit) <= @window.used_at(@limit, micros_of(now))
+    }
+  }
+
+// How many requests the service may still be counting.
+pub spec fn count_recent(ends: [MonotonicTime], now: MonotonicTime, limit: WindowLimit) -> Int {
+  ends.count(end => now - end < limit.per)
+}
+
+// Claims name this and not `Clock.monotonic`, which the HTTP client reads too.
+pub fn read_clock() -> MonotonicTime { Clock.monotonic() }
+
+pub fn Pace.new(limit: WindowLimit) -> Pace {
+  paused_until = MonotonicTime.distant_past()
+  Pace { limit, ends: proof_only([]), paused_until, window: Window.new() }
+}
+
+pub fn Pace.wait_for_turn(self) {
+  claim if succeeds {
+    last read_clock() returned now
+      and now >= @paused_until
+      and count_recent(@ends, now, @limit) < @limit.n
+  }
+
+  loop {
+    now = read_clock()
+    wait = if now < @paused_until {
+      @paused_until - now
+    } else if @window.remaining(@limit, now) == 0 {
+      @window.time_until_refill(@limit, now)
+    } else {
+      return
+    }
+
+    if tasks.sleep(wait) is not :woke { fail NoAnswer {} }
+  }
+}
+
+// Counts a request that had its turn, and allows no other until `pause` after its end.
+pub fn Pace.count_request(edit self, end: MonotonicTime, pause: Duration) {
+  claim @limit == old @limit and @ends == old @ends + [end]
+  claim @paused_until >= old @paused_until and @paused_until >= end + pause
+
+  spec earlier = @window
+  if @window.try_take(@limit, end) is not :allowed { panic("a request was sent out of turn") }
+  proof rate_limit.take_keeps_well_formed(earlier, @window, @limit, end, 1)
+  prove every now: MonotonicTime {
+    @window.has_counted_take(earlier, @limit, micros_of(end), 1, micros_of(now))
+  } by {
+    rate_limit.take_counts_once(earlier, @window, @limit, end, 1, micros_of(now))
+  }
+
+  @ends = proof_only(@ends + [end])
+  @paused_until = max(@paused_until, end + max(pause, 0s))
+}
