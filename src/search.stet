@@ -10,6 +10,7 @@
 // one of those, the slot that was stuck goes next, whatever its number of candidates. If it's stuck
 // either way, that then shows without trying every mix of the choices in between.
 import bitset { BitSet }
+import ./board { Board, Causes, SlotState }
 import ./candidates { Candidates, LetterSet, any_letter }
 import ./grid { Grid, Slot, blank }
 import ./matching { Matching }
@@ -25,7 +26,7 @@ pub fn run(puzzle: Grid, candidates: [Candidates]) -> Outcome {
 
   var letters = copy puzzle.letters
   for index, slot in puzzle.slots {
-    [word] = search.states[index].candidates.words() else panic("a filled slot has one word")
+    [word] = search.board.states[index].candidates.words() else panic("a filled slot has one word")
     for at, square in slot.squares { letters[square] = word[at] }
   }
 
@@ -56,30 +57,21 @@ fn find_crossings(slots: [Slot]) -> List<List<Crossing>> {
 
 // ## The search
 
-// A set of choices, by their positions in `Search.choices`.
-type Causes = BitSet
-
-// `causes` has the choices whose words ruled out the candidates that the slot has lost.
-type SlotState { candidates: Candidates, causes: Causes = BitSet.new(), is_placed: Bool = false }
-
 // A slot that's being tried, with its next word last in `untried`. Undoing the trail down to
 // `trail_size` takes back the word that it has now. `blame` has the earlier choices that ruled out
 // its other words.
 type Choice { slot: Size, untried: List<List<u8>>, trail_size: Size, blame: Causes }
 
-// `trail` has the earlier state of each slot that has changed, oldest first.
-//
 // `matching` has a different candidate for each slot, so once every slot is down to one, no two are
 // the same. It needs no undoing, since taking a word back only gives the slots more candidates.
 // `takers` has the choices that have been blamed for a repeat.
 type Search {
   crossings: List<List<Crossing>>,
   is_fixed: List<Bool>,
-  states: List<SlotState>,
+  board: Board,
   matching: Matching = Matching.new(),
   dead_ends: List<Int>,
   choices: List<Choice> = [],
-  trail: List<(Size, SlotState)> = [],
   takers: Causes = BitSet.new(),
 }
 
@@ -87,14 +79,14 @@ fn Search.new(puzzle: Grid, candidates: [Candidates]) -> Search {
   Search {
     crossings: find_crossings(puzzle.slots),
     is_fixed: puzzle.slots.map(slot => not slot.read(puzzle.letters).has(blank)),
-    states: candidates.map(words => SlotState { candidates: words }),
+    board: Board.new(candidates),
     dead_ends: List.filled(puzzle.slots.size, 0),
   }
 }
 
 // Places a word in every slot, or returns false if that can't be done.
 fn Search.fill(edit self) -> Bool {
-  slots = List<Size>.filled_by(@states.size, slot => slot)
+  slots = List<Size>.filled_by(@board.states.size, slot => slot)
   if @propagate(slots) is not none { return false }
 
   // The setter's own entries go first, so that it's never one of them that's left without a word.
@@ -103,7 +95,13 @@ fn Search.fill(edit self) -> Bool {
   while (stuck.take() else @tightest_open_slot()) is some(slot) {
     @takers.remove(@choices.size)
     untried = @ranked_words(slot).reversed()
-    @choices.push(Choice { slot, untried, trail_size: @trail.size, blame: @states[slot].causes })
+    @choices.push(Choice {
+      slot,
+      untried,
+      trail_size: @board.trail.size,
+      blame: @board.states[slot].causes,
+    })
+
     while not @place_next_word() {
       blame = @choices[@choices.size - 1].blame
       culprit = blame.last() else return false
@@ -123,18 +121,18 @@ fn Choice.add_blame(edit self, causes: Causes, own_depth: Size) {
 
 // The first of the open slots that have the fewest candidates.
 fn Search.tightest_open_slot(self) -> Size? {
-  tightest = try @states.find_min_by(state => (state.is_placed, state.candidates.count()))
-  if @states[tightest].is_placed { none } else { tightest }
+  tightest = try @board.states.find_min_by(state => (state.is_placed, state.candidates.count()))
+  if @board.states[tightest].is_placed { none } else { tightest }
 }
 
 // The slot's candidates, best first: those that leave the crossing slots the most ways to go on.
 fn Search.ranked_words(self, slot: Size) -> List<List<u8>> {
-  words = @states[slot].candidates.words()
+  words = @board.states[slot].candidates.words()
   if words.size == 1 { return words }
 
   // Adding logarithms multiplies the counts. No candidate has a letter whose count is 0.
   weights = @crossings[slot].map(crossing => {
-    counts = @states[crossing.other].candidates.tally(crossing.other_at)
+    counts = @board.states[crossing.other].candidates.tally(crossing.other_at)
     (crossing.at, counts.map(count => F64(count).ln()))
   })
 
@@ -152,7 +150,7 @@ fn Search.place_next_word(edit self) -> Bool {
   depth = @choices.size - 1
   slot = @choices[depth].slot
   while @choices[depth].untried.pop() is some(word) {
-    @undo_to(@choices[depth].trail_size)
+    @board.undo_to(@choices[depth].trail_size)
     causes = @place(slot, word, depth) else return true
     @choices[depth].add_blame(causes, own_depth: depth)
   }
@@ -163,25 +161,25 @@ fn Search.place_next_word(edit self) -> Bool {
 // Puts the word in the slot. If that's a dead end, it returns the choices that are to blame.
 fn Search.place(edit self, slot: Size, word: [u8], depth: Size) -> Causes? {
   if @matching.holder_of(word) is some(holder) and holder != slot {
-    is_used = @states[holder].candidates.count() == 1
+    is_used = @board.states[holder].candidates.count() == 1
     if is_used { return @blame_for_repeat([holder]) }
   }
 
-  trail_size = @trail.size
+  trail_size = @board.trail.size
   candidates = Candidates.of(word.size, [word])
-  @change(slot, SlotState { candidates, causes: BitSet.of([depth]), is_placed: true })
+  @board.change(slot, SlotState { candidates, causes: BitSet.of([depth]), is_placed: true })
   if @propagate(@crossings[slot].map(crossing => crossing.other)) is some(emptied) {
-    return @states[emptied].causes
+    return @board.states[emptied].causes
   }
 
-  @share_out(@trail[trail_size..].map(((changed, _)) => changed))
+  @share_out(@board.changed_since(trail_size))
 }
 
 // Finds each of these slots a candidate that no other slot needs. Stops at one that can't have any,
 // and returns the choices that left it and its rivals with so few.
 fn Search.share_out(edit self, slots: [Size]) -> Causes? {
   for slot in slots {
-    crowd = @matching.assign(slot, other => @states[other].candidates) else continue
+    crowd = @matching.assign(slot, other => @board.states[other].candidates) else continue
     @dead_ends[slot] += 1
     return @blame_for_repeat(crowd)
   }
@@ -192,7 +190,7 @@ fn Search.share_out(edit self, slots: [Size]) -> Causes? {
 // The choices that left these slots with no words to spare.
 fn Search.blame_for_repeat(edit self, rivals: [Size]) -> Causes {
   var causes = BitSet.new()
-  for rival in rivals { causes.add_all(@states[rival].causes) }
+  for rival in rivals { causes.add_all(@board.states[rival].causes) }
   @takers.add_all(causes)
   causes
 }
@@ -200,7 +198,7 @@ fn Search.blame_for_repeat(edit self, rivals: [Size]) -> Causes {
 // Narrows these slots, and then any that cross one that has changed, until all of them agree.
 // Stops at a slot that runs out of words, and returns it.
 fn Search.propagate(edit self, slots: [Size]) -> Size? {
-  var queue = Deque<Size>(), is_queued = List.filled(@states.size, false)
+  var queue = Deque<Size>(), is_queued = List.filled(@board.states.size, false)
   for slot in slots {
     queue.push_back(slot)
     is_queued[slot] = true
@@ -209,7 +207,7 @@ fn Search.propagate(edit self, slots: [Size]) -> Size? {
   while queue.pop_front() is some(slot) {
     is_queued[slot] = false
     has_changed = @narrow(slot)
-    if @states[slot].candidates.count() == 0 {
+    if @board.states[slot].candidates.count() == 0 {
       @dead_ends[slot] += 1
       return slot
     }
@@ -227,27 +225,19 @@ fn Search.propagate(edit self, slots: [Size]) -> Size? {
 // Drops the slot's words that a crossing slot has no word to agree with. Returns whether it had
 // any.
 fn Search.narrow(edit self, slot: Size) -> Bool {
-  state = @states[slot]
+  state = @board.states[slot]
   var allowed = List<LetterSet>.filled(state.candidates.letters_at.size, any_letter)
   var narrowing = List<Size>()
   for crossing in @crossings[slot] {
-    allowed[crossing.at] = @states[crossing.other].candidates.letters_at[crossing.other_at]
+    allowed[crossing.at] = @board.states[crossing.other].candidates.letters_at[crossing.other_at]
     misfits = state.candidates.letters_at[crossing.at] & ~allowed[crossing.at]
     if misfits != 0 { narrowing.push(crossing.other) }
   }
 
   if narrowing.is_empty() { return false }
   var causes = copy state.causes
-  for other in narrowing { causes.add_all(@states[other].causes) }
+  for other in narrowing { causes.add_all(@board.states[other].causes) }
   candidates = state.candidates.within(allowed)
-  @change(slot, SlotState { candidates, causes, is_placed: state.is_placed })
+  @board.change(slot, SlotState { candidates, causes, is_placed: state.is_placed })
   true
-}
-
-fn Search.change(edit self, slot: Size, take state: SlotState) {
-  @trail.push((slot, replace(edit @states[slot], state)))
-}
-
-fn Search.undo_to(edit self, trail_size: Size) {
-  while @trail.size > trail_size and @trail.pop() is some((slot, state)) { @states[slot] = state }
 }
