@@ -27,6 +27,12 @@ pub fn Board.new(candidates: [Candidates]) -> Board {
   Board { states, trail: [], versions: proof_only([states]) }
 }
 
+// Whether this is the earlier board with some more changes.
+pub spec fn Board.follows(self, earlier: Board) -> Bool {
+  earlier.versions.size <= @versions.size
+    and every n, version in earlier.versions { identical(version, @versions[n]) }
+}
+
 pub fn Board.change(edit self, slot: Size, take state: SlotState) {
   claim slot < @states.size and identical(@states, (old @states).with_item_at(slot, state))
   claim identical(@versions, old @versions + [@states])

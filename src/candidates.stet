@@ -65,6 +65,12 @@ pub fn Candidates.count(self) -> Int {
   @joined.size / @letters_at.size
 }
 
+pub fn Candidates.is_just(self, word: [u8]) -> Bool {
+  claim result == (@listed == [word])
+
+  @count() == 1 and @joined == word
+}
+
 pub fn Candidates.words(self) -> List<List<u8>> {
   claim result == @listed
 

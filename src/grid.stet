@@ -14,8 +14,14 @@ pub fn Slot.name(self) -> Text { "{@number} {@direction.name}" }
 pub fn Slot.read(self, letters: [u8]) -> List<u8> {
   claim result.size == @squares.size
   claim every i in 0..result.size { result[i] == letters[@squares[i]] }
+  claim result == @entry_in(letters)
 
   @squares.map(square => letters[square])
+}
+
+// The same for claims, which may be about a `letters` of any size.
+pub spec fn Slot.entry_in(self, letters: [u8]) -> List<u8> {
+  @squares.map(square => letters.get(square) else block)
 }
 
 // The first entry that repeats an earlier one, as the positions of the earlier one and of itself.

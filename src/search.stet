@@ -9,11 +9,14 @@
 // A choice anywhere in the grid can share the blame, just by using up a word. After going back to
 // one of those, the slot that was stuck goes next, whatever its number of candidates. If it's stuck
 // either way, that then shows without trying every mix of the choices in between.
+part proofs/search
+
 import bitset { BitSet }
 import ./board { Board, Causes, SlotState }
-import ./candidates { Candidates, LetterSet, any_letter }
+import ./candidates { Candidates, LetterSet, any_letter, has_letter, is_within }
 import ./grid { Grid, Slot, blank }
 import ./matching { Matching }
+import ./pattern { is_word }
 
 pub type Outcome =
   | filled(letters: List<u8>)
@@ -21,8 +24,32 @@ pub type Outcome =
 
 // `candidates` has each slot's words, which have to fit its pattern.
 pub fn run(puzzle: Grid, candidates: [Candidates]) -> Outcome {
+  proved require candidates.size == puzzle.slots.size
+
+  // It only gives up if, whatever the letters, some entry isn't a candidate or is a repeat.
+  claim if result is :impossible(_) {
+    every letters: List<u8> {
+      not puzzle.slots.all_distinct(slot => slot.entry_in(letters))
+        or any index, slot in puzzle.slots {
+          not candidates[index].listed.has(slot.entry_in(letters))
+        }
+    }
+  }
+
   var search = Search.new(puzzle, candidates)
-  if not search.fill() { return :impossible(search.dead_ends) }
+  spec task = search.task
+  if not search.fill() {
+    prove every letters: List<u8> {
+      not puzzle.slots.all_distinct(slot => slot.entry_in(letters))
+        or any index, slot in puzzle.slots {
+          not candidates[index].listed.has(slot.entry_in(letters))
+        }
+    } by {
+      letters_solve(task, puzzle.slots, letters)
+    }
+
+    return :impossible(search.dead_ends)
+  }
 
   var letters = copy puzzle.letters
   for index, slot in puzzle.slots {
@@ -39,10 +66,18 @@ pub fn run(puzzle: Grid, candidates: [Candidates]) -> Outcome {
 type Crossing { at: Size, other: Size, other_at: Size }
 
 fn find_crossings(slots: [Slot]) -> List<List<Crossing>> {
+  claim are_crossings_of(result, slots)
+
   var crossings = List.filled(slots.size, List<Crossing>())
   var first_user = Map<Size, (Size, Size)>()
   for index, slot in slots {
+    invariant are_crossings_of(crossings, slots)
+    invariant every square, user in first_user { is_square_of(slots, user.0, user.1, square) }
+
     for at, square in slot.squares {
+      invariant are_crossings_of(crossings, slots)
+      invariant every used, user in first_user { is_square_of(slots, user.0, user.1, used) }
+
       if first_user.get(square) is some((other, other_at)) {
         crossings[index].push(Crossing { at, other, other_at })
         crossings[other].push(Crossing { at: other_at, other: index, other_at: at })
@@ -61,6 +96,7 @@ fn find_crossings(slots: [Slot]) -> List<List<Crossing>> {
 // `trail_size` takes back the word that it has now. `blame` has the earlier choices that ruled out
 // its other words.
 type Choice { slot: Size, untried: List<List<u8>>, trail_size: Size, blame: Causes }
+  claim every word in @untried { word.size > 0 and is_word(word) }
 
 // `matching` has a different candidate for each slot, so once every slot is down to one, no two are
 // the same. It needs no undoing, since taking a word back only gives the slots more candidates.
@@ -73,11 +109,22 @@ type Search {
   dead_ends: List<Int>,
   choices: List<Choice> = [],
   takers: Causes = BitSet.new(),
+  task: ProofOnly<Task>,
+  path: ProofOnly<List<Placed>> = proof_only([]),
 }
+  claim @task.crossings == @crossings and @task.words.size == @board.states.size
 
 fn Search.new(puzzle: Grid, candidates: [Candidates]) -> Search {
+  proved require candidates.size == puzzle.slots.size
+  claim are_crossings_of(result.task.crossings, puzzle.slots)
+  claim result.task.words == candidates.map(words => words.listed)
+  claim result.choices.size == 0 and result.path.size == 0
+  claim result.task.loses_no_fill(result.path, result.board.states)
+
+  crossings = find_crossings(puzzle.slots)
   Search {
-    crossings: find_crossings(puzzle.slots),
+    task: proof_only(Task { crossings, words: candidates.map(words => words.listed) }),
+    crossings,
     is_fixed: puzzle.slots.map(slot => not slot.read(puzzle.letters).has(blank)),
     board: Board.new(candidates),
     dead_ends: List.filled(puzzle.slots.size, 0),
@@ -86,15 +133,32 @@ fn Search.new(puzzle: Grid, candidates: [Candidates]) -> Search {
 
 // Places a word in every slot, or returns false if that can't be done.
 fn Search.fill(edit self) -> Bool {
+  proved require @choices.size == 0
+    and @path.size == 0
+    and @task.loses_no_fill(@path, @board.states)
+  claim result or every fill: List<List<u8>> { not (old @task).is_solved_by(fill) }
+
   slots = List<Size>.filled_by(@board.states.size, slot => slot)
-  if @propagate(slots) is not none { return false }
+  if @propagate(slots) is some(emptied) {
+    proof nothing_is_to_blame(@task, @path, @board.states[emptied].causes)
+    return false
+  }
 
   // The setter's own entries go first, so that it's never one of them that's left without a word.
-  if @share_out(slots.sorted_by(slot => not @is_fixed[slot])) is not none { return false }
+  if @share_out(slots.sorted_by(slot => not @is_fixed[slot])) is some(causes) {
+    proof nothing_is_to_blame(@task, @path, causes)
+    return false
+  }
+
   var stuck: Size? = none
   while (stuck.take() else @tightest_open_slot()) is some(slot) {
+    invariant identical(@task, old @task) and @path.size == @choices.size
+    invariant @can_go_back() and @task.loses_no_fill(@path, @board.states)
+
     @takers.remove(@choices.size)
     untried = @ranked_words(slot).reversed()
+    spec state = @board.states[slot]
+    proof still_covers(@task, @path, @path, state.causes, slot, state.candidates.listed, untried)
     @choices.push(Choice {
       slot,
       untried,
@@ -103,20 +167,36 @@ fn Search.fill(edit self) -> Bool {
     })
 
     while not @place_next_word() {
-      blame = @choices[@choices.size - 1].blame
-      culprit = blame.last() else return false
+      invariant identical(@task, old @task) and @path.size == @choices.size - 1 and @can_go_back()
+
+      Choice { blame, .. } = @choices.remove(@choices.size - 1)
+      culprit = blame.list().last() else {
+        proof nothing_is_to_blame(@task, @path, blame)
+        return false
+      }
+
       if @takers.has(culprit) { stuck = slot }
-      @choices.truncate(culprit + 1)
-      @choices[culprit].add_blame(blame, own_depth: culprit)
+      @go_back(culprit, blame)
     }
   }
 
   true
 }
 
-fn Choice.add_blame(edit self, causes: Causes, own_depth: Size) {
-  @blame.add_all(causes)
-  @blame.remove(own_depth)
+// Gives up the word of the choice at this depth, and drops the later choices. `causes` has to rule
+// that word out without any of those.
+fn Search.go_back(edit self, depth: Size, causes: Causes) {
+  require depth < @choices.size
+  proved require @path.size == @choices.size and @can_go_back() and @task.rules_out(@path, causes)
+  proved require every later in depth + 1..@path.size { not blames(causes, later) }
+  claim @choices.size == depth + 1 and @path.size == depth and @can_go_back()
+
+  spec was = @choices[depth]
+  @choices.truncate(depth + 1)
+  @choices[depth].blame.add_all(causes)
+  @choices[depth].blame.remove(depth)
+  proof word_can_go(@task, @path, depth, causes, was.untried, was.blame, @choices[depth].blame)
+  @path = proof_only(@path[..depth])
 }
 
 // The first of the open slots that have the fewest candidates.
@@ -127,6 +207,9 @@ fn Search.tightest_open_slot(self) -> Size? {
 
 // The slot's candidates, best first: those that leave the crossing slots the most ways to go on.
 fn Search.ranked_words(self, slot: Size) -> List<List<u8>> {
+  claim every word in @board.states[slot].candidates.listed { result.has(word) }
+  claim every word in result { @board.states[slot].candidates.listed.has(word) }
+
   words = @board.states[slot].candidates.words()
   if words.size == 1 { return words }
 
@@ -142,32 +225,74 @@ fn Search.ranked_words(self, slot: Size) -> List<List<u8>> {
     (-room, word)
   })
 
+  prove ranked.size == words.size and every i, word in words { ranked[i].1 == word }
   ranked.sorted_by(((cost, _)) => cost).map(((_, word)) => word)
 }
 
 // Moves the latest choice on to a word that leaves every slot one of its own, if it has one left.
 fn Search.place_next_word(edit self) -> Bool {
+  proved require @path.size == @choices.size - 1 and @can_go_back()
+  claim @choices.size == old @choices.size and @can_go_back()
+  claim if result {
+    @path.size == @choices.size and @task.loses_no_fill(@path, @board.states)
+  } else {
+    @path.size == @choices.size - 1 and @task.rules_out(@path, @choices[@path.size].blame)
+  }
+
   depth = @choices.size - 1
   slot = @choices[depth].slot
   while @choices[depth].untried.pop() is some(word) {
+    invariant @choices.size == depth + 1 and @path.size == depth and @can_go_back()
+    invariant @choices[depth].slot == slot
+
     @board.undo_to(@choices[depth].trail_size)
     causes = @place(slot, word, depth) else return true
-    @choices[depth].add_blame(causes, own_depth: depth)
+    @go_back(depth, causes)
   }
 
+  proof no_word_is_ruled_out(@task, @path, @choices[depth].blame, slot)
   false
 }
 
 // Puts the word in the slot. If that's a dead end, it returns the choices that are to blame.
 fn Search.place(edit self, slot: Size, word: [u8], depth: Size) -> Causes? {
+  proved require word.size > 0 and is_word(word) and depth == @path.size
+  proved require @task.loses_no_fill(@path, @board.states)
+  claim @path == old @path + [Placed { slot, word }] and @board.follows(old @board)
+  claim match result {
+    none => @task.loses_no_fill(@path, @board.states)
+    some(causes) => @task.rules_out(@path, causes)
+  }
+
+  @path = proof_only(@path + [Placed { slot, word }])
   if @matching.holder_of(word) is some(holder) and holder != slot {
-    is_used = @board.states[holder].candidates.count() == 1
-    if is_used { return @blame_for_repeat([holder]) }
+    if @board.states[holder].candidates.is_just(word) {
+      var causes = @blame_for_repeat([holder])
+      causes.add(depth)
+      proof used_word_is_ruled_out(
+        @task,
+        old @path,
+        slot,
+        word,
+        holder,
+        @board.states[holder].causes,
+        causes,
+      )
+      return causes
+    }
   }
 
   trail_size = @board.trail.size
   candidates = Candidates.of(word.size, [word])
   @board.change(slot, SlotState { candidates, causes: BitSet.of([depth]), is_placed: true })
+  proof placing_loses_no_fill(
+    @task,
+    old @path,
+    (old @board).states,
+    slot,
+    word,
+    @board.states[slot],
+  )
   if @propagate(@crossings[slot].map(crossing => crossing.other)) is some(emptied) {
     return @board.states[emptied].causes
   }
@@ -178,10 +303,15 @@ fn Search.place(edit self, slot: Size, word: [u8], depth: Size) -> Causes? {
 // Finds each of these slots a candidate that no other slot needs. Stops at one that can't have any,
 // and returns the choices that left it and its rivals with so few.
 fn Search.share_out(edit self, slots: [Size]) -> Causes? {
+  proved require @task.loses_no_fill(@path, @board.states)
+  claim if result is some(causes) { @task.rules_out(@path, causes) }
+
   for slot in slots {
     crowd = @matching.assign(slot, other => @board.states[other].candidates) else continue
     @dead_ends[slot] += 1
-    return @blame_for_repeat(crowd)
+    causes = @blame_for_repeat(crowd)
+    proof crowd_is_ruled_out(@task, @path, @board.states, crowd, causes)
+    return causes
   }
 
   none
@@ -189,6 +319,10 @@ fn Search.share_out(edit self, slots: [Size]) -> Causes? {
 
 // The choices that left these slots with no words to spare.
 fn Search.blame_for_repeat(edit self, rivals: [Size]) -> Causes {
+  claim every rival in rivals {
+    rival < @board.states.size and is_part(@board.states[rival].causes, result)
+  }
+
   var causes = BitSet.new()
   for rival in rivals { causes.add_all(@board.states[rival].causes) }
   @takers.add_all(causes)
@@ -198,6 +332,12 @@ fn Search.blame_for_repeat(edit self, rivals: [Size]) -> Causes {
 // Narrows these slots, and then any that cross one that has changed, until all of them agree.
 // Stops at a slot that runs out of words, and returns it.
 fn Search.propagate(edit self, slots: [Size]) -> Size? {
+  proved require @task.loses_no_fill(@path, @board.states)
+  claim @task.loses_no_fill(@path, @board.states) and @board.follows(old @board)
+  claim if result is some(emptied) {
+    emptied < @board.states.size and @task.rules_out(@path, @board.states[emptied].causes)
+  }
+
   var queue = Deque<Size>(), is_queued = List.filled(@board.states.size, false)
   for slot in slots {
     queue.push_back(slot)
@@ -205,9 +345,12 @@ fn Search.propagate(edit self, slots: [Size]) -> Size? {
   }
 
   while queue.pop_front() is some(slot) {
+    invariant @task.loses_no_fill(@path, @board.states) and @board.follows(old @board)
+
     is_queued[slot] = false
     has_changed = @narrow(slot)
     if @board.states[slot].candidates.count() == 0 {
+      proof no_word_is_ruled_out(@task, @path, @board.states[slot].causes, slot)
       @dead_ends[slot] += 1
       return slot
     }
@@ -225,10 +368,16 @@ fn Search.propagate(edit self, slots: [Size]) -> Size? {
 // Drops the slot's words that a crossing slot has no word to agree with. Returns whether it had
 // any.
 fn Search.narrow(edit self, slot: Size) -> Bool {
+  proved require @task.loses_no_fill(@path, @board.states)
+  claim @task.loses_no_fill(@path, @board.states) and @board.follows(old @board)
+
   state = @board.states[slot]
   var allowed = List<LetterSet>.filled(state.candidates.letters_at.size, any_letter)
   var narrowing = List<Size>()
   for crossing in @crossings[slot] {
+    invariant allowed.size == state.candidates.letters_at.size
+    invariant @task.explains(allowed, @board.states, slot, narrowing)
+
     allowed[crossing.at] = @board.states[crossing.other].candidates.letters_at[crossing.other_at]
     misfits = state.candidates.letters_at[crossing.at] & ~allowed[crossing.at]
     if misfits != 0 { narrowing.push(crossing.other) }
@@ -237,6 +386,7 @@ fn Search.narrow(edit self, slot: Size) -> Bool {
   if narrowing.is_empty() { return false }
   var causes = copy state.causes
   for other in narrowing { causes.add_all(@board.states[other].causes) }
+  proof narrowing_loses_no_fill(@task, @path, @board.states, slot, allowed, narrowing, causes)
   candidates = state.candidates.within(allowed)
   @board.change(slot, SlotState { candidates, causes, is_placed: state.is_placed })
   true
