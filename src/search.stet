@@ -18,6 +18,10 @@ import ./grid { Grid, Slot, blank }
 import ./matching { Matching }
 import ./pattern { is_word }
 
+pub spec fn has_dead_end(dead_ends: [Int]) -> Bool {
+  any times in dead_ends { times > 0 }
+}
+
 pub type Outcome =
   | filled(letters: List<u8>)
   | impossible(dead_ends: List<Int>)  // how many times each slot ran out of words
@@ -34,6 +38,10 @@ pub fn run(puzzle: Grid, candidates: [Candidates]) -> Outcome {
           not candidates[index].listed.has(slot.entry_in(letters))
         }
     }
+  }
+
+  claim if result is :impossible(dead_ends) {
+    dead_ends.size == puzzle.slots.size and has_dead_end(dead_ends)
   }
 
   var search = Search.new(puzzle, candidates)
@@ -113,6 +121,7 @@ type Search {
   path: ProofOnly<List<Placed>> = proof_only([]),
 }
   claim @task.crossings == @crossings and @task.words.size == @board.states.size
+  claim @dead_ends.size == @task.words.size and every times in @dead_ends { times >= 0 }
 
 fn Search.new(puzzle: Grid, candidates: [Candidates]) -> Search {
   proved require candidates.size == puzzle.slots.size
@@ -137,6 +146,7 @@ fn Search.fill(edit self) -> Bool {
     and @path.size == 0
     and @task.loses_no_fill(@path, @board.states)
   claim result or every fill: List<List<u8>> { not (old @task).is_solved_by(fill) }
+  claim result or has_dead_end(@dead_ends)
 
   slots = List<Size>.filled_by(@board.states.size, slot => slot)
   if @propagate(slots) is some(emptied) {
@@ -154,6 +164,7 @@ fn Search.fill(edit self) -> Bool {
   while (stuck.take() else @tightest_open_slot()) is some(slot) {
     invariant identical(@task, old @task) and @path.size == @choices.size
     invariant @can_go_back() and @task.loses_no_fill(@path, @board.states)
+    invariant has_dead_end(@dead_ends) or @is_shared_out()
 
     @takers.remove(@choices.size)
     untried = @ranked_words(slot).reversed()
@@ -168,6 +179,7 @@ fn Search.fill(edit self) -> Bool {
 
     while not @place_next_word() {
       invariant identical(@task, old @task) and @path.size == @choices.size - 1 and @can_go_back()
+      invariant has_dead_end(@dead_ends) or @has_own_word_to_try()
 
       Choice { blame, .. } = @choices.remove(@choices.size - 1)
       culprit = blame.list().last() else {
@@ -190,6 +202,7 @@ fn Search.go_back(edit self, depth: Size, causes: Causes) {
   proved require @path.size == @choices.size and @can_go_back() and @task.rules_out(@path, causes)
   proved require every later in depth + 1..@path.size { not blames(causes, later) }
   claim @choices.size == depth + 1 and @path.size == depth and @can_go_back()
+  claim identical(@choices[depth], Choice { ..(old @choices)[depth], blame: @choices[depth].blame })
 
   spec was = @choices[depth]
   @choices.truncate(depth + 1)
@@ -232,7 +245,9 @@ fn Search.ranked_words(self, slot: Size) -> List<List<u8>> {
 // Moves the latest choice on to a word that leaves every slot one of its own, if it has one left.
 fn Search.place_next_word(edit self) -> Bool {
   proved require @path.size == @choices.size - 1 and @can_go_back()
+  proved require has_dead_end(@dead_ends) or @has_own_word_to_try()
   claim @choices.size == old @choices.size and @can_go_back()
+  claim has_dead_end(@dead_ends) or (result and @is_shared_out())
   claim if result {
     @path.size == @choices.size and @task.loses_no_fill(@path, @board.states)
   } else {
@@ -244,6 +259,7 @@ fn Search.place_next_word(edit self) -> Bool {
   while @choices[depth].untried.pop() is some(word) {
     invariant @choices.size == depth + 1 and @path.size == depth and @can_go_back()
     invariant @choices[depth].slot == slot
+    invariant has_dead_end(@dead_ends) or @has_own_word_to_try()
 
     @board.undo_to(@choices[depth].trail_size)
     causes = @place(slot, word, depth) else return true
@@ -263,6 +279,19 @@ fn Search.place(edit self, slot: Size, word: [u8], depth: Size) -> Causes? {
     none => @task.loses_no_fill(@path, @board.states)
     some(causes) => @task.rules_out(@path, causes)
   }
+
+  claim if has_dead_end(old @dead_ends) { has_dead_end(@dead_ends) }
+
+  // The only refusal that isn't counted as a dead end is of a word that's set aside for another
+  // slot.
+  claim has_dead_end(@dead_ends)
+    or if result is none {
+      not (old self).is_shared_out() or @is_shared_out()
+    } else {
+      @matching.word_of.get(slot) != word
+        and identical(@board, old @board)
+        and identical(@matching, old @matching)
+    }
 
   @path = proof_only(@path + [Placed { slot, word }])
   if @matching.holder_of(word) is some(holder) and holder != slot {
@@ -305,8 +334,19 @@ fn Search.place(edit self, slot: Size, word: [u8], depth: Size) -> Causes? {
 fn Search.share_out(edit self, slots: [Size]) -> Causes? {
   proved require @task.loses_no_fill(@path, @board.states)
   claim if result is some(causes) { @task.rules_out(@path, causes) }
+  claim has_dead_end(@dead_ends) == (has_dead_end(old @dead_ends) or result is not none)
+  claim if result is none {
+    every slot in 0..@board.states.size {
+      if slots.has(slot) or (old self).has_own_word(slot) { @has_own_word(slot) }
+    }
+  }
 
-  for slot in slots {
+  for done, slot in slots {
+    invariant @dead_ends == old @dead_ends
+    invariant every other in 0..@board.states.size {
+      if slots[..done].has(other) or (old self).has_own_word(other) { @has_own_word(other) }
+    }
+
     crowd = @matching.assign(slot, other => @board.states[other].candidates) else continue
     @dead_ends[slot] += 1
     causes = @blame_for_repeat(crowd)
@@ -337,6 +377,8 @@ fn Search.propagate(edit self, slots: [Size]) -> Size? {
   claim if result is some(emptied) {
     emptied < @board.states.size and @task.rules_out(@path, @board.states[emptied].causes)
   }
+
+  claim has_dead_end(@dead_ends) == (has_dead_end(old @dead_ends) or result is not none)
 
   var queue = Deque<Size>(), is_queued = List.filled(@board.states.size, false)
   for slot in slots {

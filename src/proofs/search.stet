@@ -265,6 +265,29 @@ proof fn narrowing_loses_no_fill(
   }
 }
 
+// ## Dead ends
+//
+// Until the first dead end, every slot has one of its candidates set aside for it. No choice can
+// run out of words without trying that one, which either is placed or leads to a dead end.
+
+spec fn Search.has_own_word(self, slot: Int) -> Bool {
+  0 <= slot < @board.states.size
+    and @matching.word_of.get(slot) is some(word)
+    and @board.states[slot].candidates.listed.has(word)
+}
+
+spec fn Search.is_shared_out(self) -> Bool {
+  every slot in 0..@board.states.size { @has_own_word(slot) }
+}
+
+spec fn Search.has_own_word_to_try(self) -> Bool {
+  @is_shared_out()
+    and @choices.last() is some(choice)
+    and choice.trail_size == @board.trail.size
+    and @matching.word_of.get(choice.slot) is some(word)
+    and choice.untried.has(word)
+}
+
 // ## Crossings
 
 spec fn is_square_of(slots: [Slot], slot: Size, at: Size, square: Size) -> Bool {
