@@ -36,9 +36,23 @@ pub fn Cache.store(edit self, asked: [u8], words: [List<u8>]) {
   @answers.push(Answer { asked, words: words.filter(word => fits(asked, word) and is_word(word)) })
 }
 
+// Whether an answer would have listed this word, if the service had it.
+pub spec fn Cache.denies(self, word: [u8]) -> Bool {
+  any answer in @answers { agrees(answer.asked, word) and not answer.words.has(word) }
+}
+
 pub spec fn Cache.has_no_word_for(self, wanted: [u8]) -> Bool {
   any answer in @answers {
     agrees(answer.asked, wanted) and every word in answer.words { not agrees(wanted, word) }
+  }
+}
+
+// Whether an answer shows that no other words fit the pattern.
+pub spec fn Cache.has_only(self, words: [List<u8>], wanted: [u8]) -> Bool {
+  any answer in @answers {
+    agrees(answer.asked, wanted) and every word in answer.words {
+      if agrees(wanted, word) { words.has(word) }
+    }
   }
 }
 
@@ -50,13 +64,7 @@ pub fn Cache.words_for(self, wanted: [u8]) -> List<List<u8>>? {
   }
 
   // No word is lost, so an empty list means that the service has none.
-  claim if result is some(words) {
-    any answer in @answers {
-      agrees(answer.asked, wanted) and every word in answer.words {
-        if agrees(wanted, word) { words.has(word) }
-      }
-    }
-  }
+  claim if result is some(words) { @has_only(words, wanted) }
 
   answer = try @answers.first_where(answer => fits(answer.asked, wanted))
   answer.words.filter(word => fits(wanted, word))

@@ -5,7 +5,7 @@ import ./candidates { Candidates }
 import ./grid { Grid, Slot }
 import ./lookups { Limits, Stop }
 import ./pattern { agrees, fits, is_word }
-import ./search
+import ./search { has_dead_end }
 import ./service { Service }
 
 pub type Outcome =
@@ -14,6 +14,13 @@ pub type Outcome =
   | words_clash(dead_ends: List<Int>)  // how many times each slot ran out of words in the search
 
 pub data Attempt { outcome: Outcome, requests: Size, stop: Stop }
+
+// Whether the service answered a pattern that this word fits, and didn't list it.
+spec fn was_left_out(word: [u8]) -> Bool {
+  any Service.ask(_, asked) returned reply {
+    agrees(asked, word) and reply is :words(words) and not words.has(word)
+  }
+}
 
 // The lookups come first. Every pattern that the search meets is a slot's own with more letters
 // fixed, so the cache answers it, and taking a word back never wastes a request.
@@ -52,8 +59,37 @@ pub fn attempt(puzzle: Grid, dictionary: Service, limits: Limits) -> Attempt {
     }
   }
 
+  // No square is left blank, and none becomes a block.
+  claim if succeeds and result.outcome is :filled(letters) { puzzle.is_completed_by(letters) }
+
+  // If everything was answered and there's no fill, then however the grid is completed without a
+  // repeat, one of its entries is a word that the service doesn't have.
+  claim if succeeds and result.stop is :all_answered and result.outcome is not :filled(_) {
+    every letters: List<u8> {
+      if puzzle.is_completed_by(letters) {
+        any slot in puzzle.slots { was_left_out(slot.entry_in(letters)) }
+      }
+    }
+  }
+
+  // It only gives up if a slot is unanswered, and whenever there's no fill it has a slot to list.
+  claim if succeeds {
+    match result.outcome {
+      :filled(_) => result.stop is :all_answered
+      :words_clash(dead_ends) => result.stop is :all_answered
+        and dead_ends.size == puzzle.slots.size
+        and has_dead_end(dead_ends)
+      :lacks_words(wordless, unanswered) => (result.stop is :all_answered) == (unanswered.size == 0)
+        and wordless.size + unanswered.size > 0
+    }
+  }
+
+  claim if succeeds { result.requests == Service.ask.calls.size }
+  claim if succeeds and result.stop is :budget_spent { result.requests == limits.budget }
+
   patterns = puzzle.slots.map(slot => slot.read(puzzle.letters))
   gathered = lookups.gather(dictionary, patterns, limits)
+  proof entries_agree(puzzle)
   Attempt {
     outcome: solve(puzzle, gathered.cache),
     requests: gathered.requests,
@@ -67,13 +103,52 @@ fn solve(puzzle: Grid, cache: Cache) -> Outcome {
     every slot in wordless { cache.has_no_word_for(slot.read(puzzle.letters)) }
   }
 
+  claim if result is :filled(letters) { puzzle.is_completed_by(letters) }
+  claim if result is :words_clash(dead_ends) {
+    dead_ends.size == puzzle.slots.size and has_dead_end(dead_ends)
+  }
+
+  claim if result is :lacks_words(wordless, unanswered) { wordless.size + unanswered.size > 0 }
+  claim (result is :lacks_words(_, unanswered) and unanswered.size > 0)
+    == any slot in puzzle.slots { not cache.knows(slot.read(puzzle.letters)) }
+
+  claim if result is :words_clash(_) | :lacks_words(_, []) {
+    every letters: List<u8> {
+      if puzzle.is_completed_by(letters) {
+        any slot in puzzle.slots { cache.denies(slot.entry_in(letters)) }
+      }
+    }
+  }
+
   var candidates = List<Candidates>(), wordless = List<Slot>(), unanswered = List<Slot>()
-  for slot in puzzle.slots {
+  for done, slot in puzzle.slots {
+    invariant candidates.size + wordless.size + unanswered.size == done
+    invariant every each in wordless {
+      puzzle.slots.has(each) and cache.has_no_word_for(each.read(puzzle.letters))
+    }
+
+    invariant (unanswered.size > 0)
+      == any i in 0..done { not cache.knows(puzzle.slots[i].read(puzzle.letters)) }
+    invariant if candidates.size == done {
+      every i in 0..done {
+        cache.has_only(candidates[i].listed, puzzle.slots[i].entry_in(puzzle.letters))
+      }
+    }
+
     match cache.words_for(slot.read(puzzle.letters)) {
       none => unanswered.push(slot)
       some([]) => wordless.push(slot)
       some(words) => candidates.push(Candidates.of(slot.squares.size, words))
     }
+  }
+
+  proof entries_agree(puzzle)
+  prove every slot in wordless {
+    every letters: List<u8> {
+      if puzzle.is_completed_by(letters) { cache.denies(slot.entry_in(letters)) }
+    }
+  } by {
+    prove cache.has_no_word_for(slot.entry_in(puzzle.letters))
   }
 
   if candidates.size < puzzle.slots.size { return :lacks_words(wordless, unanswered) }
@@ -86,9 +161,22 @@ fn solve(puzzle: Grid, cache: Cache) -> Outcome {
   }
 }
 
+proof fn entries_agree(puzzle: Grid) {
+  claim every letters: List<u8> {
+    if puzzle.is_completed_by(letters) {
+      every slot in puzzle.slots {
+        agrees(slot.entry_in(puzzle.letters), slot.entry_in(letters))
+          and every letter in slot.entry_in(letters) { 'A' <= letter <= 'Z' }
+      }
+    }
+  }
+}
+
 // A fill has one letter for each square, and its entries are read from those, so two that cross
 // can't differ.
 fn is_valid(puzzle: Grid, cache: Cache, letters: [u8]) -> Bool {
+  claim if result { puzzle.is_completed_by(letters) }
+
   fits(puzzle.letters, letters)
     and puzzle.slots.all(slot => cache.confirms(slot.read(letters)))
     and grid.first_repeat(puzzle.slots.map(slot => slot.read(letters))) is none

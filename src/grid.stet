@@ -116,6 +116,15 @@ pub type Grid {
     letter == block or any slot in @slots { slot.squares.has(square) }
   }
 
+// Whether `letters` is this grid with a capital in each blank, and no two entries the same.
+pub spec fn Grid.is_completed_by(self, letters: [u8]) -> Bool {
+  letters.size == @letters.size
+    and (every square, sketched in @letters {
+      if sketched == blank { 'A' <= letters[square] <= 'Z' } else { letters[square] == sketched }
+    })
+    and @slots.all_distinct(slot => slot.entry_in(letters))
+}
+
 // Rows and columns count from 1.
 pub type Problem =
   | no_slots

@@ -65,16 +65,17 @@ pub fn gather(dictionary: Service, patterns: [List<u8>], limits: Limits) -> Gath
     }
   }
 
-  claim if succeeds and result.stop is :all_answered {
-    every wanted in patterns { result.cache.knows(wanted) }
+  claim if succeeds {
+    (result.stop is :all_answered) == every wanted in patterns { result.cache.knows(wanted) }
   }
 
   claim if succeeds and result.stop is :budget_spent { Service.ask.calls.size == limits.budget }
+  claim if succeeds { result.requests == Service.ask.calls.size }
 
   var cache = Cache.new(), waiting = copy patterns, requests: Size = 0, setbacks = Setbacks {}
   var pace = Pace.new(limits.rate)
   while not waiting.is_empty() {
-    invariant every wanted in waiting { is_pattern(wanted) }
+    invariant every wanted in waiting { patterns.has(wanted) and not cache.knows(wanted) }
     invariant every wanted in patterns { waiting.has(wanted) or cache.knows(wanted) }
     invariant every Service.ask(_, earlier) returned reply {
       if reply is :words(_) {
