@@ -13,10 +13,13 @@ import ./lookups { Limits }
 import ./report
 import ./service
 
-// With main's claims, these make the rules about one round of lookups hold for the whole program.
+// With main's claims, these make the rules about one round of lookups and its report hold for the
+// whole program.
 claim never uses network except [service.Service.ask]
 claim never uses service.Service.ask except [lookups.gather]
 claim never uses lookups.gather except [run]
+claim never uses Stdout except [io.write_stdout, cli.read, cli.report]
+claim never uses io.write_stdout except [run]
 
 // Fills a crossword grid with words from the dictionary service at DICTIONARY_URL.
 data Options {
@@ -30,7 +33,7 @@ Options is cli.Cli { sketch as "GRID" }
 
 type Budget = Size
 
-// These are the ranges that the limiter can count.
+// These are the ranges that the rate limit's window can count.
 type Rate = Int where 1 <= it <= 0x7fff_ffff
 type Period = Duration where 0s < it <= 8784h, "must be more than 0s, and at most 8784h"
 
@@ -54,6 +57,14 @@ fn exit_for(attempt: Attempt) -> Exit {
 }
 
 fn read_grid(file: cli.File?) -> grid.Grid {
+  claim if succeeds {
+    any io.Reader.read_all returned bytes {
+      any grid.parse(text) returned parsed {
+        text == bytes.utf8_lossy() and identical(parsed, result)
+      }
+    }
+  }
+
   sketch = io.reader_or_stdin(file?.path()).read_all() catch e {
     fail Failure { exit: :bad_input, message: "{e}" }
   }
@@ -67,6 +78,17 @@ fn run(options: Options) -> Exit {
   claim web.Http.send.calls.size <= options.budget
   claim before lookups.gather(_, _, limits) {
     limits.rate.n == options.rate and limits.rate.per == options.per
+  }
+
+  // What's filled is the sketch that was read, and all that's printed is the report of that
+  // attempt.
+  claim before fill.attempt(puzzle, _, _) {
+    any read_grid(_) returned sketched { identical(sketched, puzzle) }
+  }
+
+  claim io.write_stdout.calls.size <= 1
+  claim before io.write_stdout(text) {
+    any fill.attempt(puzzle, _, _) returned attempt { text == report.of(puzzle, attempt) }
   }
 
   dictionary = service.from_settings() catch e { fail Failure { exit: :bad_input, message: "{e}" } }
@@ -89,6 +111,23 @@ fn say(message: Str) { Log.line("crossfill: {system.unquoted_line(message)}") }
 
 fn main() -> u8 {
   claim run.calls.size <= 1 and lookups.gather.calls.size <= 1
+
+  // The exit code says how the attempt ended, unless its report couldn't be written.
+  claim every fill.attempt(_, _, _) returned attempt {
+    if io.write_stdout failed _ {
+      result == 5
+    } else {
+      (result == 0) == (attempt.outcome is :filled(_))
+        and (result == 1) == (attempt.stop is :all_answered and attempt.outcome is not :filled(_))
+        and (result == 3) == (attempt.stop is :budget_spent)
+        and (result == 4) == (attempt.stop is :service_failed(_))
+    }
+  }
+
+  // Apart from --help, there's no other way to exit with 0 or 1.
+  claim if result == 0 or result == 1 {
+    run never called or (fill.attempt returned _ and io.write_stdout returned _)
+  }
 
   options = cli.read<Options>("crossfill") catch e { return cli.report(e) }
 

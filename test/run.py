@@ -12,14 +12,15 @@ server = make_server(words, int(os.environ["PORT"]))
 threading.Thread(target=server.serve_forever, daemon=True).start()
 
 
-def crossfill(rows, dictionary, budget, seconds=60):
+def crossfill(rows, dictionary, budget, seconds=60, output=subprocess.PIPE):
     words[:] = dictionary
     server.asked.clear()
     run = subprocess.run(
         [os.environ["PROGRAM"], "--budget", str(budget), "--rate", "1000"],
         input="\n".join(rows),
         env={**os.environ, "DICTIONARY_URL": f"http://127.0.0.1:{server.server_port}"},
-        capture_output=True,
+        stdout=output,
+        stderr=subprocess.PIPE,
         text=True,
         timeout=seconds,
     )
@@ -48,6 +49,11 @@ english = "cab cat cow ten win ox".split()
 expect_fill(["CA.", ".#.", ".IN"], english, budget=2)
 assert crossfill(["QA.", ".#.", ".IN"], english, budget=9).returncode == 1
 assert crossfill(["...", ".##"], english, budget=1).returncode == 3
+
+# Nobody is reading this pipe, so the fill is lost.
+reader, writer = os.pipe()
+os.close(reader)
+assert crossfill(["CA.", ".#.", ".IN"], english, budget=2, output=writer).returncode == 5
 
 # An answer may have 16 MB, and one that has more isn't worth another request.
 longest = 16 * 2**20 // len('"cat", ') - 2
