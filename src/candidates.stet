@@ -5,7 +5,12 @@ import ./pattern { is_word }
 pub type LetterSet = u32
 pub const any_letter: LetterSet = (1 << 26) - 1
 
-fn bit_of(letter: u8) -> LetterSet { u32(1) << (letter - 'A') }
+fn bit_of(letter: u8) -> LetterSet {
+  proved require 'A' <= letter <= 'Z'
+  claim never panics
+
+  u32(1) << (letter - 'A')
+}
 
 pub spec fn has_letter(set: LetterSet, letter: u8) -> Bool {
   'A' <= letter <= 'Z' and (set & bit_of(letter)) != 0

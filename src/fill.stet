@@ -112,6 +112,13 @@ fn solve(puzzle: Grid, cache: Cache) -> Outcome {
   claim (result is :lacks_words(_, unanswered) and unanswered.size > 0)
     == any slot in puzzle.slots { not cache.knows(slot.read(puzzle.letters)) }
 
+  // No slot that's known to have no words goes unlisted.
+  claim every slot in puzzle.slots {
+    if cache.words_for(slot.read(puzzle.letters)) returns some([]) {
+      result is :lacks_words(wordless, _) and wordless.has(slot)
+    }
+  }
+
   claim if result is :words_clash(_) | :lacks_words(_, []) {
     every letters: List<u8> {
       if puzzle.is_completed_by(letters) {
@@ -125,6 +132,10 @@ fn solve(puzzle: Grid, cache: Cache) -> Outcome {
     invariant candidates.size + wordless.size + unanswered.size == done
     invariant every each in wordless {
       puzzle.slots.has(each) and cache.has_no_word_for(each.read(puzzle.letters))
+    }
+
+    invariant every each in puzzle.slots[..done] {
+      if cache.words_for(each.read(puzzle.letters)) returns some([]) { wordless.has(each) }
     }
 
     invariant (unanswered.size > 0)

@@ -214,6 +214,16 @@ fn Search.go_back(edit self, depth: Size, causes: Causes) {
 
 // The first of the open slots that have the fewest candidates.
 fn Search.tightest_open_slot(self) -> Size? {
+  claim (result is none) == every state in @board.states { state.is_placed }
+  claim if result is some(slot) {
+    slot < @board.states.size
+      and not @board.states[slot].is_placed
+      and every other in @board.states {
+        other.is_placed
+          or @board.states[slot].candidates.listed.size <= other.candidates.listed.size
+      }
+  }
+
   tightest = try @board.states.find_min_by(state => (state.is_placed, state.candidates.count()))
   if @board.states[tightest].is_placed { none } else { tightest }
 }
