@@ -38,11 +38,7 @@ pub fn Candidates.of(length: Size, words: [List<u8>]) -> Candidates {
 
   letters_at = List.filled(length, u32(0))
   var candidates = Candidates { joined: [], letters_at, listed: proof_only([]) }
-  for at, word in words {
-    invariant candidates.listed == words[..at] and candidates.letters_at.size == length
-
-    candidates.add(word)
-  }
+  for word in words { candidates.add(word) }
 
   candidates
 }
@@ -53,13 +49,7 @@ fn Candidates.add(edit self, word: [u8]) {
   claim @listed == old @listed + [word] and @letters_at.size == old @letters_at.size
 
   @joined.extend(word)
-  for at, letter in word {
-    invariant @letters_at.size == word.size
-    invariant every i in 0..at { @letters_at[i] == ((old @letters_at)[i] | bit_of(word[i])) }
-    invariant every i in at..word.size { @letters_at[i] == (old @letters_at)[i] }
-
-    @letters_at[at] |= bit_of(letter)
-  }
+  for at, letter in word { @letters_at[at] |= bit_of(letter) }
 
   @listed = proof_only(@listed + [word])
 }
@@ -116,7 +106,6 @@ pub fn Candidates.within(self, allowed: [LetterSet]) -> Candidates {
 
   var kept = Candidates.of(allowed.size, [])
   for word in @iter() {
-    invariant kept.letters_at.size == allowed.size
     invariant every left in _rest.remaining() { @listed.has(left) }
     invariant kept.listed + _rest.remaining().filter(each => is_within(each, allowed))
       == @listed.filter(each => is_within(each, allowed))

@@ -90,6 +90,14 @@ pub fn attempt(puzzle: Grid, dictionary: Service, limits: Limits) -> Attempt {
   patterns = puzzle.slots.map(slot => slot.read(puzzle.letters))
   gathered = lookups.gather(dictionary, patterns, limits)
   proof entries_agree(puzzle)
+
+  // The cache drops only words that can't go in a grid, so it denies no other that was sent.
+  prove every word: List<u8> {
+    if gathered.cache.denies(word) and every letter in word { 'A' <= letter <= 'Z' } {
+      was_left_out(word)
+    }
+  }
+
   Attempt {
     outcome: solve(puzzle, gathered.cache),
     requests: gathered.requests,

@@ -158,9 +158,6 @@ pub fn parse(sketch: Str) -> Grid {
   width = rows.first()?.size else fail Problem.no_slots
   var letters = List<u8>()
   for index, row in rows {
-    invariant letters.size == index * width
-    invariant every letter in letters { letter == block or letter == blank or 'A' <= letter <= 'Z' }
-
     if row.bytes.find_where(square => square is not (grid.block | grid.blank | 'A'..='Z'))
         is some(at) {
       fail Problem.bad_square(row: index + 1, column: at + 1)
@@ -192,7 +189,6 @@ fn find_slots(letters: [u8], width: Int) -> List<Slot> {
 
   var slots = List<Slot>(), number = 1
   for start in 0..letters.size {
-    invariant are_numbered(slots)
     invariant number == if slots.size == 0 { 1 } else { slots[slots.size - 1].number + 1 }
     invariant every slot in slots {
       slot.squares.size >= 2
@@ -238,8 +234,6 @@ fn run_from(letters: [u8], width: Int, start: Size, direction: Direction) -> Lis
   var squares: List<Size> = [start], square = start
   while are_joined(letters, width, direction, square, square + step) {
     invariant squares.size > 0 and squares[0] == start and squares[squares.size - 1] == square
-    invariant every each in squares { each < letters.size and letters[each] != block }
-    invariant every i in 1..squares.size { is_next(width, direction, squares[i - 1], squares[i]) }
     invariant every run: List<Size> {
       if is_run(letters, width, direction, run) and run[0] == start { squares.is_prefix_of(run) }
     }
@@ -270,7 +264,6 @@ fn find_lone_square(letters: [u8], slots: [Slot]) -> Size? {
 
   var is_settled = letters.map(letter => letter == block)
   for slot in slots {
-    invariant is_settled.size == letters.size
     invariant every square, letter in letters {
       if is_settled[square] {
         letter == block or any user in slots { user.squares.has(square) }

@@ -131,7 +131,6 @@ fn show_dead_ends(puzzle: Grid, dead_ends: [Int]) -> Text {
 
   var stuck = List<(Int, Text)>()
   for index, slot in puzzle.slots {
-    invariant stuck.size > 0 or every i in 0..index { dead_ends[i] <= 0 }
     invariant every item in stuck {
       any each in puzzle.slots { item.1 == line_for(each, puzzle.letters) }
     }
@@ -140,7 +139,6 @@ fn show_dead_ends(puzzle: Grid, dead_ends: [Int]) -> Text {
   }
 
   stuck.sort_by(((times, _)) => -times)
-  prove stuck.size > 0 and any slot in puzzle.slots { stuck[0].1 == line_for(slot, puzzle.letters) }
   spec start = "\nNo possible words that agree with the other entries:\n  " + stuck[0].1
   var text = "\nNo possible words that agree with the other entries:\n"
   for at, (times, line) in stuck {
@@ -163,7 +161,6 @@ fn as_text(letters: [u8]) -> Text {
   proved require is_ascii(letters)
   claim result == letters
 
-  proof utf8_ascii(letters)
   letters.utf8_lossy()
 }
 

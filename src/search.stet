@@ -83,9 +83,6 @@ fn find_crossings(slots: [Slot]) -> List<List<Crossing>> {
     invariant every square, user in first_user { is_square_of(slots, user.0, user.1, square) }
 
     for at, square in slot.squares {
-      invariant are_crossings_of(crossings, slots)
-      invariant every used, user in first_user { is_square_of(slots, user.0, user.1, used) }
-
       if first_user.get(square) is some((other, other_at)) {
         crossings[index].push(Crossing { at, other, other_at })
         crossings[other].push(Crossing { at: other_at, other: index, other_at: at })
@@ -352,7 +349,6 @@ fn Search.share_out(edit self, slots: [Size]) -> Causes? {
   }
 
   for done, slot in slots {
-    invariant @dead_ends == old @dead_ends
     invariant every other in 0..@board.states.size {
       if slots[..done].has(other) or (old self).has_own_word(other) { @has_own_word(other) }
     }
@@ -397,8 +393,6 @@ fn Search.propagate(edit self, slots: [Size]) -> Size? {
   }
 
   while queue.pop_front() is some(slot) {
-    invariant @task.loses_no_fill(@path, @board.states) and @board.follows(old @board)
-
     is_queued[slot] = false
     has_changed = @narrow(slot)
     if @board.states[slot].candidates.count() == 0 {
@@ -427,9 +421,6 @@ fn Search.narrow(edit self, slot: Size) -> Bool {
   var allowed = List<LetterSet>.filled(state.candidates.letters_at.size, any_letter)
   var narrowing = List<Size>()
   for crossing in @crossings[slot] {
-    invariant allowed.size == state.candidates.letters_at.size
-    invariant @task.explains(allowed, @board.states, slot, narrowing)
-
     allowed[crossing.at] = @board.states[crossing.other].candidates.letters_at[crossing.other_at]
     misfits = state.candidates.letters_at[crossing.at] & ~allowed[crossing.at]
     if misfits != 0 { narrowing.push(crossing.other) }

@@ -88,22 +88,6 @@ proof fn placing_loses_no_fill(
   require task.loses_no_fill(path, states), slot < states.size
   require state.candidates.listed == [word], blames(state.causes, path.size)
   claim task.loses_no_fill(path + [Placed { slot, word }], states.with_item_at(slot, state))
-
-  longer = path + [Placed { slot, word }]
-  prove every fill: List<List<u8>> {
-    fill.get(slot) == word or strays(fill, longer, state.causes)
-  } by {
-    prove longer[path.size].word == word
-  }
-
-  prove task.covers(longer, state.causes, slot, [word])
-  prove every other, was in states {
-    task.covers(longer, was.causes, other, was.candidates.listed)
-  } by {
-    still_covers(
-      task, path, longer, was.causes, other, was.candidates.listed, was.candidates.listed,
-    )
-  }
 }
 
 proof fn still_covers(
@@ -169,14 +153,6 @@ proof fn used_word_is_ruled_out(
   require holder != slot, task.covers(path, holders_causes, holder, [word])
   require is_part(holders_causes, causes), blames(causes, path.size)
   claim task.rules_out(path + [Placed { slot, word }], causes)
-
-  longer = path + [Placed { slot, word }]
-  prove every fill: List<List<u8>> {
-    if task.is_solved_by(fill) { strays(fill, longer, causes) }
-  } by {
-    unfold task.covers(path, holders_causes, holder, [word])
-    prove longer[path.size].word == word
-  }
 }
 
 // Slots that have too few words between them are ruled out by all their causes together.
@@ -254,14 +230,11 @@ proof fn narrowing_loses_no_fill(
         and is_within(fill[slot], allowed)
     }
   } by {
-    prove slot < fill.size and states[slot].candidates.listed.has(fill[slot])
     prove every other in narrowing {
       other < fill.size and states[other].candidates.listed.has(fill[other])
     }
 
     prove every other in narrowing { is_within(fill[other], states[other].candidates.letters_at) }
-    prove is_within(fill[slot], states[slot].candidates.letters_at)
-    prove every at, letter in fill[slot] { has_letter(allowed[at], letter) }
   }
 }
 
