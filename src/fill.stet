@@ -98,6 +98,24 @@ pub fn attempt(puzzle: Grid, dictionary: Service, limits: Limits) -> Attempt {
     }
   }
 
+  // Likewise, a pattern that the cache has no word for was sent none.
+  prove every wanted: List<u8> {
+    if gathered.cache.has_no_word_for(wanted) {
+      any Service.ask(_, asked) returned reply {
+        agrees(asked, wanted)
+          and reply is :words(words)
+          and every word in words { not (is_word(word) and agrees(wanted, word)) }
+      }
+    }
+  }
+
+  // And a word that it confirms was sent.
+  prove every word: List<u8> {
+    if any answer in gathered.cache.answers { answer.words.has(word) } {
+      any Service.ask(_, _) returned reply { reply is :words(words) and words.has(word) }
+    }
+  }
+
   Attempt {
     outcome: solve(puzzle, gathered.cache),
     requests: gathered.requests,
