@@ -83,6 +83,12 @@ test "a service that stays down is given up on, and one that comes back isn't" {
   expect gather_from(outage + outage, ".. ...").0.stop == :all_answered
 }
 
+test "being busy neither counts as an outage nor makes up for one" {
+  moves: List<Move> = [:broken, :broken, :busy, :busy, :broken, :busy, :broken]
+  (gathered, heard) = gather_from(moves, "...")
+  expect gathered.stop is :service_failed(_) and heard.size == 7
+}
+
 test "a server that isn't listening yet is tried again" {
   (gathered, heard) = gather_from([], "...", server: Server { port: 80, opens_at_ms: 2000 })
   expect gathered.stop == :all_answered and gathered.requests == 3 and heard.size == 1

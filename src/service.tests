@@ -53,6 +53,22 @@ test "a refusal may say how long to wait" {
     == :down("it answered with status 503", 7s)
 }
 
+test "a 408 and every 5xx are worth another try" {
+  status = each(408, 500, 502, 504, 599)
+  expect reply_to(response_steps(5, status, "")) == :down("it answered with status {status}", none)
+}
+
+test "an answer is waited for for 30 s" {
+  expect reply_to(response_steps(29_000, 200, `{"words": []}`)) == :words([])
+  expect reply_to(response_steps(31_000, 200, `{"words": []}`)) is :down(_, _)
+}
+
+test "a connection that can't ever work is final" {
+  with Http = web.FakeHttp { replies: [:not_sent(:denied)] } {
+    expect ask_for("C.T") is :refused(_)
+  }
+}
+
 test "other statuses are final, and a redirect isn't followed" {
   status = each(204, 302, 400, 401, 402, 404)
   expect reply_to(raw("HTTP/1.1 {status} No\r\nlocation: /v1/other\r\n\r\n"))
