@@ -4,6 +4,9 @@
 - **May a stuck slot go ahead of one with fewer candidates?** The spec says fewest first. The search
   makes one exception: after it takes back a word that was blamed for a repeat, it goes straight to
   the slot that was stuck. Without that, some grids that are settled in a second run on and on.
+- **What if the service contradicts itself?** It may leave a word out of one answer and list it in
+  another. Each slot goes by the first answer that covers it, so "no fill" may then rest on the
+  answer that left the word out.
 
 ## Rules that must always hold
 1. Every across and down entry in my fill is a word that the service confirmed, even one that I

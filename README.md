@@ -45,23 +45,55 @@ words, but with a third of those words the search often ran until it was stopped
 
 ## What's proved
 
-- A run makes no more HTTP calls than the budget, whatever the service does.
+These hold whatever the sketch is and whatever the service does. They rest on Stet's own libraries,
+and don't say that a run ends, or that it can't crash.
+
+**The sketch**
+- Its slots are exactly its runs of two or more white squares, across and down, each once and
+  numbered as in a newspaper. Every white square is in one. The proof starts from the rows once
+  they're trimmed and in capitals.
+
+**The requests**
+- A run makes no more HTTP calls than the budget. Each is a GET of `/words?pattern=` and the pattern
+  that the cache then files its answer under.
 - No pattern is asked once it, or a broader one, has been answered.
+- A word only comes from the list in a 200, and none in that list that fits is lost.
 - The pattern check accepts a word exactly when it has the pattern's length and fixed letters.
+- When a request starts, fewer than `--rate` others have ended in the last `--per`, and every wait
+  that was read from a `Retry-After` is over. That's by this machine's monotonic clock. A request
+  that was given up on could still reach the service later.
+
+**"The grid has no fill"**
+- It's only said if every way to fill the blanks either repeats an entry, or has one that the
+  service left out of its answer to a pattern which that entry fits. So the search never passes over
+  a fill.
 - A slot is listed under "No possible words:" only if the service answered a pattern that covers
   it, and sent no word that fits it.
+- A report without a fill always lists a slot, so the list of dead ends is never empty.
+
+**The output**
+- The grid and entries that are printed are those of the fill that was checked. Apart from `--help`,
+  nothing but the report goes to standard output.
+- Once the lookups have ended, the exit code is 5 if the report couldn't be written. Otherwise it's
+  0 exactly for a fill, 1 exactly for "The grid has no fill", 3 for a spent budget and 4 for a
+  failed service. It's only 3 if the whole budget was used and a slot is still unanswered.
 
 ## What's checked on every run
 
 Before a fill is printed, each entry is checked to be a word that the service sent and to differ from
 every other entry, and the sketch's blocks and letters to be unchanged. It's proved that no fill
-skips this check. Crossing entries share a letter because both are read from the same square.
+skips this check, and that one which passes has a letter in every blank. A fill that failed it would
+crash the run. Crossing entries share a letter because both are read from the same square.
 
 ## What's only tested
 
-- Finding the slots in a sketch, reading the service's replies, and printing the results.
-- Refusing a sketch that has an entry twice.
+- Splitting a sketch into rows, and which sketches are refused, as for having an entry twice.
 - That each HTTP call reaches the service as at most one request.
-- That the search finds a fill if there's one without a repeat, and that one request for each length
-  is enough.
-- Keeping to the rate limit, and waiting after a refusal.
+- Reading `Retry-After`, even from a response that broke off, which failures are tried again, and
+  the growing wait between tries. Also that no wait is longer than it has to be.
+- That the search ends, with a fill that passes the check if there is one, and that one request for
+  each length is enough.
+- The order in which slots and words are tried. Only the picking of an open slot with the fewest
+  candidates is proved, and NOTES.md has the exception to that order.
+- Which slots are listed as dead ends or as unanswered, with their counts and order, and that no
+  slot without words is left off its list. That last is proved only of what the cache reports.
