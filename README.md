@@ -57,7 +57,7 @@ and don't say that a run ends, or that it can't crash.
 - A run makes no more HTTP calls than the budget. Each is a GET of `/words?pattern=` and the pattern
   that the cache then files its answer under.
 - No pattern is asked once it, or a broader one, has been answered.
-- A word only comes from the list in a 200, and none in that list that fits is lost.
+- A word only comes from the list in a 200, and none there that fits and is all letters is lost.
 - The pattern check accepts a word exactly when it has the pattern's length and fixed letters.
 - When a request starts, fewer than `--rate` others have ended in the last `--per`, and every wait
   that was read from a `Retry-After` is over. That's by this machine's monotonic clock. A request
@@ -95,5 +95,5 @@ crash the run. Crossing entries share a letter because both are read from the sa
   each length is enough.
 - The order in which slots and words are tried. Only the picking of an open slot with the fewest
   candidates is proved, and NOTES.md has the exception to that order.
-- Which slots are listed as dead ends or as unanswered, with their counts and order, and that no
-  slot without words is left off its list. That last is proved only of what the cache reports.
+- Which slots are listed as dead ends or as unanswered, with their counts and order.
+- That every slot without words is listed. That's proved only for those that the cache calls empty.
