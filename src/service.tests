@@ -123,3 +123,17 @@ test "it's counted by the service's own clock, which may be far from ours" {
   expect reply_to(raw("HTTP/1.1 429 No\r\ndate: {date}\r\nretry-after: {retry_at}\r\n\r\n"))
     == :busy(90s)
 }
+
+test "a status that's final is final even if its body breaks off" {
+  status = each(202, 302)
+  expect reply_to(raw("HTTP/1.1 {status} No\r\ncontent-length: 99\r\n\r\nMoved"))
+    == :refused("it answered with status {status}")
+}
+
+test "a refusal that will pass isn't made final by the size of its body" {
+  with Http = web.FakeHttp {
+    replies: [:response(web.Response { status: 429, body: copy "Slow".bytes, truncated: true })],
+  } {
+    expect ask_for("C.T") == :busy(none)
+  }
+}
