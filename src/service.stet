@@ -41,6 +41,17 @@ pub fn Service.ask(self, wanted: [u8]) -> Reply {
     any web.Client.send returned :response(response) { is_listing(response, words) }
   }
 
+  // Whatever becomes of its body, a status that won't pass is final, and a refusal that may isn't.
+  claim every web.Client.send returned sent {
+    if sent.status() is some(status) and status != 200 {
+      if status is 408 | 429 | 500..=599 {
+        sent is not :response(_) or result is :busy(_) | :down(_, _)
+      } else {
+        result is :refused(_)
+      }
+    }
+  }
+
   // A Retry-After is passed on, unless there's to be no other try.
   claim every web.Client.send returned sent {
     if sent is :response(response) and result is :busy(wait) | :down(_, wait) {
