@@ -44,7 +44,7 @@
 - A 429 is retried until the budget is spent. A 408, a 5xx, an unreadable answer, a failed
   connection or 30 s of silence is retried too, but the fourth of those since the last answer ends
   the run.
-- Any other status but 200 ends the run at once, even a 404 or a redirect. So does an answer of over
+- Any other status but 200 ends the run at once, even a 404 or a redirect. So does a 200 of over
   16 MB, or a connection that can't ever work, as with an untrusted certificate.
 - A request counts against the rate limit until a whole period after it has ended.
 - The rate limit is counted for each run by itself. Two runs at once don't know of each other.

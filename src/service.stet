@@ -67,6 +67,7 @@ pub fn Service.ask(self, wanted: [u8]) -> Reply {
   // Without `truncate_body`, a refusal whose body broke off would lose its Retry-After.
   match client.send(path_for(wanted), web.Request { truncate_body: true }) {
     :response(response) => read_response(response)
+    :truncated(status, _) if status != 200 => read_refusal(status, wait: none)
     failure => if can_pass(failure) {
       :down(failure.describe(), wait: none)
     } else {
@@ -106,15 +107,15 @@ fn can_pass(failure: web.SendResult) -> Bool {
 // Only a 200 with a list is an answer. A 404 may come from a wrong URL, so it doesn't mean that
 // there are no words.
 fn read_response(response: web.Response) -> Reply {
-  // A refusal that broke off is `truncated` too, but comes with no body.
-  if response.truncated and not response.body.is_empty() {
-    return :refused("its answer is too large")
-  }
-
   wait = asked_wait(response)
-  why = "it answered with status {response.status}"
-  match response.status {
-    200 => read_words(response.body, wait)
+  if response.status != 200 { return read_refusal(response.status, wait) }
+  if response.truncated { return :refused("its answer is too large") }
+  read_words(response.body, wait)
+}
+
+fn read_refusal(status: u16, wait: Duration?) -> Reply {
+  why = "it answered with status {status}"
+  match status {
     429 => :busy(wait)
     408 | 500..=599 => :down(why, wait)
     else => :refused(why)
