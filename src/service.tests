@@ -137,3 +137,12 @@ test "a refusal that will pass isn't made final by the size of its body" {
     expect ask_for("C.T") == :busy(none)
   }
 }
+
+test "an answer that keeps coming may take more than 30 s" {
+  steps = [
+    test_peers.send(5, "HTTP/1.1 200 OK\r\ncontent-length: 23\r\n\r\n"),
+    test_peers.send(20_000, `{"words":["cat",`),
+    test_peers.send(20_000, `"cot"]}`),
+  ]
+  expect reply_to(steps) == :words(words("CAT COT"))
+}
