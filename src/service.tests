@@ -146,3 +146,26 @@ test "an answer that keeps coming may take more than 30 s" {
   ]
   expect reply_to(steps) == :words(words("CAT COT"))
 }
+
+// The next bytes of a body, and the silence before them, which is half a second more than this.
+type Piece { bytes: PieceBytes, seconds: PieceSeconds }
+type PieceBytes = Int where 1 <= it <= 8
+type PieceSeconds = Int where 0 <= it <= 32
+
+test "however an answer is spread out, it's read whole unless there's 30 s of silence" (
+  pieces: List<Piece>,
+) {
+  body = `{"words": ["cat", "cot", "cut"]}`
+  head = "HTTP/1.1 200 OK\r\ncontent-length: {body.size}\r\n\r\n"
+  var steps: List<Step> = [test_peers.send(5, head)], sent = 0, goes_silent = false
+  for piece in pieces {
+    if sent + piece.bytes >= body.size { break }
+    steps.push(test_peers.send(piece.seconds * 1000 + 500, body[sent..sent + piece.bytes]))
+    sent += piece.bytes
+    if piece.seconds >= 30 { goes_silent = true }
+  }
+
+  steps.push(test_peers.send(5, body[sent..]))
+  reply = reply_to(steps)
+  expect if goes_silent { reply is :down(_, _) } else { reply == :words(words("CAT COT CUT")) }
+}
