@@ -38,11 +38,12 @@ pub fn Service.ask(self, wanted: [u8]) -> Reply {
 
   // Words only come from the list in a 200, and none of that list is left out.
   claim if result is :words(words) {
-    any web.Client.send returned :response(response) { is_listing(response, words) }
+    (any web.Client.open returned call { call.response.status == 200 })
+      and any read_body returned body { is_listing(body, words) }
   }
 
   // Whatever becomes of its body, a status that won't pass is final, and a refusal that may isn't.
-  claim every web.Client.send returned sent {
+  claim every web.Client.open failed sent {
     if sent.status() is some(status) and status != 200 {
       if status is 408 | 429 | 500..=599 {
         sent is not :response(_) or result is :busy(_) | :down(_, _)
@@ -52,10 +53,20 @@ pub fn Service.ask(self, wanted: [u8]) -> Reply {
     }
   }
 
+  claim every web.Client.open returned call {
+    if 200 < call.response.status < 300 { result is :refused(_) }
+  }
+
   // A Retry-After is passed on, unless there's to be no other try.
-  claim every web.Client.send returned sent {
+  claim every web.Client.open failed sent {
     if sent is :response(response) and result is :busy(wait) | :down(_, wait) {
       wait == asked_wait(response)
+    }
+  }
+
+  claim every web.Client.open returned call {
+    if read_body returned _ and result is :busy(wait) | :down(_, wait) {
+      wait == asked_wait(call.response)
     }
   }
 
@@ -64,16 +75,39 @@ pub fn Service.ask(self, wanted: [u8]) -> Reply {
   network = web.Network { reuse: :never }
   client = web.Client { site: @site, auth: @auth, timeout: 30s, network }
 
-  // Without `truncate_body`, a refusal whose body broke off would lose its Retry-After.
-  match client.send(path_for(wanted), web.Request { truncate_body: true }) {
-    :response(response) => read_response(response)
-    :truncated(status, _) if status != 200 => read_refusal(status, wait: none)
-    failure => if can_pass(failure) {
-      :down(failure.describe(), wait: none)
-    } else {
-      :refused(failure.describe())
-    }
+  // With `open`, the timeout is for each silence. With `send`, it would cut off a long answer that
+  // was still coming. Without `truncate_body`, a refusal that broke off would lose its Retry-After.
+  var call = client.open(path_for(wanted), web.Request { truncate_body: true }) catch failure {
+    return read_failure(failure)
   }
+
+  wait = asked_wait(call.response)
+  if call.response.status != 200 { return read_refusal(call.response.status, wait) }
+  body = read_body(edit call) catch failure { return read_failure(failure) }
+  read_words(body, wait)
+}
+
+fn read_body(edit call: web.Call) -> List<u8> {
+  claim if succeeds { result == body_so_far() and last next_piece(_) returned none }
+
+  var body = List<u8>()
+  while next_piece(edit call) is some(piece) {
+    invariant body == body_so_far()
+
+    body.extend(piece)
+  }
+
+  body
+}
+
+// A claim can list what the calls of this returned, but not what `Call.next` left in its argument.
+fn next_piece(edit call: web.Call) -> List<u8>? {
+  var piece = List<u8>()
+  if call.next(edit piece) { piece } else { none }
+}
+
+spec fn body_so_far() -> List<u8> {
+  next_piece.calls.flat_map(each => if each.result is some(some(piece)) { piece } else { [] })
 }
 
 fn path_for(wanted: [u8]) -> Url {
@@ -83,10 +117,10 @@ fn path_for(wanted: [u8]) -> Url {
   "/words?pattern={wanted.utf8_lossy()}"
 }
 
-// Whether the response is a 200 that lists these words, in any case, and no others.
-spec fn is_listing(response: web.Response, words: [List<u8>]) -> Bool {
-  response.status == 200 and any list: WordList {
-    json.means(json.unmarked(response.body), list)
+// Whether the body lists these words, in any case, and no others.
+spec fn is_listing(body: [u8], words: [List<u8>]) -> Bool {
+  any list: WordList {
+    json.means(json.unmarked(body), list)
       and (every word in words {
         any listed in list.words { word == listed.upper_ascii() }
       })
@@ -104,15 +138,22 @@ fn can_pass(failure: web.SendResult) -> Bool {
   }
 }
 
-// Only a 200 with a list is an answer. A 404 may come from a wrong URL, so it doesn't mean that
-// there are no words.
-fn read_response(response: web.Response) -> Reply {
-  wait = asked_wait(response)
-  if response.status != 200 { return read_refusal(response.status, wait) }
-  if response.truncated { return :refused("its answer is too large") }
-  read_words(response.body, wait)
+fn read_failure(failure: web.SendResult) -> Reply {
+  match failure {
+    :response(response) => read_refusal(response.status, asked_wait(response))
+    :truncated(status, _) if status != 200 => read_refusal(status, wait: none)
+    :truncated(_, :stalled) => :down("its answer stopped coming", wait: none)
+    :too_large(_, :body) => :refused("its answer is too large")
+    else => if can_pass(failure) {
+      :down(failure.describe(), wait: none)
+    } else {
+      :refused(failure.describe())
+    }
+  }
 }
 
+// Only a 200 with a list is an answer. A 404 may come from a wrong URL, so it doesn't mean that
+// there are no words.
 fn read_refusal(status: u16, wait: Duration?) -> Reply {
   why = "it answered with status {status}"
   match status {

@@ -167,5 +167,14 @@ test "however an answer is spread out, it's read whole unless there's 30 s of si
 
   steps.push(test_peers.send(5, body[sent..]))
   reply = reply_to(steps)
-  expect if goes_silent { reply is :down(_, _) } else { reply == :words(words("CAT COT CUT")) }
+  if goes_silent {
+    expect reply == :down("its answer stopped coming", none)
+  } else {
+    expect reply == :words(words("CAT COT CUT"))
+  }
+}
+
+test "an answer that would be over 16 MB is final" {
+  expect reply_to(raw("HTTP/1.1 200 OK\r\ncontent-length: {(16 << 20) + 1}\r\n\r\n"))
+    == :refused("its answer is too large")
 }
