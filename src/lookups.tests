@@ -7,20 +7,37 @@ import ./helpers { words }
 with fake_net, Http = client.new_pool(quiet: true)
 
 // What the server does with one request.
-type Move = answer | busy | busy_for_90s | broken | hang_up | silence | garbled | forbidden
+type Move =
+  | answer
+  | answer_for_90s
+  | busy
+  | busy_for_90s
+  | broken
+  | hang_up
+  | silence
+  | garbled
+  | cut_off_for_90s
+  | forbidden
+
+const listing = `{"words": ["cat", "cot", "dog", "bird"]}`
+
+// A response that asks for 90 s of quiet. `length` is what it says that its body has.
+fn asking_for_90s(status: Int, body: Str, length: Size) -> List<Step> {
+  head = "HTTP/1.1 {status} Wait\r\nretry-after: 90\r\ncontent-length: {length}\r\n\r\n"
+  [test_peers.send(5, head + body), Step { action: :close }]
+}
 
 fn steps_for(move: Move) -> List<Step> {
   match move {
-    :answer => response_steps(5, 200, `{"words": ["cat", "cot", "dog", "bird"]}`)
+    :answer => response_steps(5, 200, listing)
+    :answer_for_90s => asking_for_90s(200, listing, listing.size)
     :busy => response_steps(5, 429, "")
-    :busy_for_90s => [
-      test_peers.send(5, "HTTP/1.1 429 No\r\nretry-after: 90\r\n\r\n"),
-      Step { action: :close },
-    ]
+    :busy_for_90s => asking_for_90s(429, "", 0)
     :broken => response_steps(5, 500, "")
     :hang_up => [Step { action: :close }]
     :silence => []
     :garbled => response_steps(5, 200, `{"words": ["cat"`)
+    :cut_off_for_90s => asking_for_90s(200, listing[..10], listing.size)
     :forbidden => response_steps(5, 403, "")
   }
 }
@@ -97,6 +114,11 @@ test "a server that isn't listening yet is tried again" {
 test "a refusal that won't pass ends the lookups at once" {
   (gathered, heard) = gather_from([:forbidden], ".. ...")
   expect gathered.stop == :service_failed("it answered with status 403") and heard.size == 1
+}
+
+test "a wait that comes with a 200 is kept, whether or not its list arrives" {
+  (gathered, heard) = gather_from([each(Move.answer_for_90s, Move.cut_off_for_90s)], ".. ...")
+  expect gathered.stop == :all_answered and heard[1].at_ms / 1000 == 90
 }
 
 type Budget = Int where 0 <= it <= 14
