@@ -135,8 +135,10 @@ test "whatever the server does, the budget and its limits hold, and nothing is b
   for i, request in heard {
     if i >= 2 { expect request.at_ms - heard[i - 2].at_ms >= 1000 }
     for later in heard[i + 1..] {
-      if request.move == :answer { expect later.wanted != request.wanted }
-      if request.move == :busy_for_90s { expect later.at_ms - request.at_ms >= 90_000 }
+      if request.move is :answer | :answer_for_90s { expect later.wanted != request.wanted }
+      if request.move is :answer_for_90s | :busy_for_90s | :cut_off_for_90s {
+        expect later.at_ms - request.at_ms >= 90_000
+      }
     }
   }
 }

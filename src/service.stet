@@ -57,16 +57,15 @@ pub fn Service.ask(self, wanted: [u8]) -> Reply {
     if 200 < call.response.status < 300 { result is :refused(_) }
   }
 
-  // A Retry-After is passed on, unless there's to be no other try.
-  claim every web.Client.open failed sent {
-    if sent is :response(response) and result is :busy(wait) | :down(_, wait) {
-      wait == asked_wait(response)
-    }
+  // Whatever the status, and whatever becomes of the body, a Retry-After is passed on, unless
+  // there's to be no other request.
+  claim every web.Client.open returned call {
+    result is :refused(_) or result.wait() == (asked_wait(call.response) else 0s)
   }
 
-  claim every web.Client.open returned call {
-    if read_body returned _ and result is :busy(wait) | :down(_, wait) {
-      wait == asked_wait(call.response)
+  claim every web.Client.open failed sent {
+    if sent is :response(response) {
+      result is :refused(_) or result.wait() == (asked_wait(response) else 0s)
     }
   }
 
