@@ -41,6 +41,7 @@
 - After a failed request the command waits 1 s, doubling up to 1 minute, or for as long as
   `Retry-After` says if that's longer, even if the response's body broke off. A date there goes by
   the response's `Date` header, or by the local clock if it has none.
+- A `Retry-After` that comes with an answer delays the next lookup too.
 - A 429 is retried until the budget is spent. A 408, a 5xx, an unreadable answer, a failed
   connection or 30 s of silence is retried too, but the fourth of those since the last answer ends
   the run.

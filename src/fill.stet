@@ -18,7 +18,7 @@ pub data Attempt { outcome: Outcome, requests: Size, stop: Stop }
 // Whether the service answered a pattern that this word fits, and didn't list it.
 spec fn was_left_out(word: [u8]) -> Bool {
   any Service.ask(_, asked) returned reply {
-    agrees(asked, word) and reply is :words(words) and not words.has(word)
+    agrees(asked, word) and reply is :words(words, _) and not words.has(word)
   }
 }
 
@@ -31,7 +31,7 @@ pub fn attempt(puzzle: Grid, dictionary: Service, limits: Limits) -> Attempt {
   claim if succeeds and result.outcome is :filled(letters) {
     agrees(puzzle.letters, letters) and every slot in puzzle.slots {
       any Service.ask(_, _) returned reply {
-        reply is :words(words) and words.has(slot.read(letters))
+        reply is :words(words, _) and words.has(slot.read(letters))
       }
     }
   }
@@ -51,7 +51,7 @@ pub fn attempt(puzzle: Grid, dictionary: Service, limits: Limits) -> Attempt {
     every slot in wordless {
       any Service.ask(_, asked) returned reply {
         agrees(asked, slot.read(puzzle.letters))
-          and reply is :words(words)
+          and reply is :words(words, _)
           and every word in words {
             not (is_word(word) and agrees(slot.read(puzzle.letters), word))
           }
@@ -103,7 +103,7 @@ pub fn attempt(puzzle: Grid, dictionary: Service, limits: Limits) -> Attempt {
     if gathered.cache.has_no_word_for(wanted) {
       any Service.ask(_, asked) returned reply {
         agrees(asked, wanted)
-          and reply is :words(words)
+          and reply is :words(words, _)
           and every word in words { not (is_word(word) and agrees(wanted, word)) }
       }
     }
@@ -112,7 +112,7 @@ pub fn attempt(puzzle: Grid, dictionary: Service, limits: Limits) -> Attempt {
   // And a word that it confirms was sent.
   prove every word: List<u8> {
     if any answer in gathered.cache.answers { answer.words.has(word) } {
-      any Service.ask(_, _) returned reply { reply is :words(words) and words.has(word) }
+      any Service.ask(_, _) returned reply { reply is :words(words, _) and words.has(word) }
     }
   }
 

@@ -41,7 +41,7 @@ pub fn gather(dictionary: Service, patterns: [List<u8>], limits: Limits) -> Gath
   // Nothing is asked that an earlier answer covers.
   claim before Service.ask(_, wanted) {
     every Service.ask(_, earlier) returned reply {
-      if reply is :words(_) { not agrees(earlier, wanted) }
+      if reply is :words(_, _) { not agrees(earlier, wanted) }
     }
   }
 
@@ -49,7 +49,7 @@ pub fn gather(dictionary: Service, patterns: [List<u8>], limits: Limits) -> Gath
   claim if succeeds {
     every answer in result.cache.answers {
       every word in answer.words {
-        any Service.ask(_, _) returned reply { reply is :words(words) and words.has(word) }
+        any Service.ask(_, _) returned reply { reply is :words(words, _) and words.has(word) }
       }
     }
   }
@@ -58,7 +58,7 @@ pub fn gather(dictionary: Service, patterns: [List<u8>], limits: Limits) -> Gath
   claim if succeeds {
     every answer in result.cache.answers {
       any Service.ask(_, asked) returned reply {
-        asked == answer.asked and reply is :words(words) and every word in words {
+        asked == answer.asked and reply is :words(words, _) and every word in words {
           if agrees(asked, word) and is_word(word) { answer.words.has(word) }
         }
       }
@@ -78,7 +78,7 @@ pub fn gather(dictionary: Service, patterns: [List<u8>], limits: Limits) -> Gath
     invariant every wanted in waiting { patterns.has(wanted) and not cache.knows(wanted) }
     invariant every wanted in patterns { waiting.has(wanted) or cache.knows(wanted) }
     invariant every Service.ask(_, earlier) returned reply {
-      if reply is :words(_) {
+      if reply is :words(_, _) {
         every other in waiting { not agrees(earlier, other) }
       }
     }
@@ -90,16 +90,16 @@ pub fn gather(dictionary: Service, patterns: [List<u8>], limits: Limits) -> Gath
 
     if requests == limits.budget { return Gathered { cache, requests, stop: :budget_spent } }
 
-    if setbacks.count > 0 { Log.line("crossfill: trying again in {setbacks.delay}") }
+    setbacks.explain_delay()
     pace.wait_for_turn()
     wanted = plan.next_lookup(waiting, limits.budget - requests)
     requests += 1
     Exchange { reply, end } = exchange(dictionary, wanted)
     match reply {
-      :words(words) => {
+      :words(words, wait) => {
         cache.store(wanted, words)
         waiting.retain(other => not fits(wanted, other))
-        setbacks = Setbacks {}
+        setbacks = Setbacks { delay: wait else 0s }
       }
       :busy(wait) => setbacks.add("the service is busy", wait)
       :down(why, wait) => {
@@ -136,11 +136,20 @@ spec fn ends_so_far() -> List<MonotonicTime> {
   exchange.calls.map(call => call.result?.end else MonotonicTime.distant_future())
 }
 
-// The requests that have gone unanswered since the last answer, and how long to wait after them.
+// The requests that have gone unanswered since the last answer, and how long to wait before the
+// next.
 type Setbacks { count: Int = 0, outages: Int = 0, delay: Duration = 0s }
 
 fn Setbacks.add(edit self, why: Str, asked_wait: Duration?) {
   Log.line("crossfill: a lookup failed: {system.unquoted_line(why)}")
   @count += 1
   @delay = max(asked_wait else 0s, backoff.delay_after(@count, first: 1s, longest: 1m))
+}
+
+fn Setbacks.explain_delay(self) {
+  if @count > 0 {
+    Log.line("crossfill: trying again in {@delay}")
+  } else if @delay > 0s {
+    Log.line("crossfill: waiting {@delay}, as the service asked")
+  }
 }

@@ -9,7 +9,12 @@ import ./helpers {
 
 with scenarios
 
-shared type Dictionary { entries: List<List<u8>>, asked: List<Text> = [], times: List<Moment> = [] }
+shared type Dictionary {
+  entries: List<List<u8>>,
+  headers: List<(Text, Text)> = [],
+  asked: List<Text> = [],
+  times: List<Moment> = [],
+}
 
 Dictionary is Peers {
   fn respond(edit self, request: PeerRequest) -> FakeResponse {
@@ -19,7 +24,7 @@ Dictionary is Peers {
     @times.push(request.at)
     found =
       @entries.filter(word => is_match(wanted, word.upper_ascii())).map(word => word.utf8_lossy())
-    FakeResponse { body: json.object().put("words", found).finish() }
+    FakeResponse { headers: @headers, body: json.object().put("words", found).finish() }
   }
 }
 
@@ -194,6 +199,16 @@ test "each failed lookup is explained once, even the last that the budget allows
     expect run.stderr.lines() is [first, waiting, second, "crossfill: used 2 of 2 requests"]
       and [first, second].all(line => line.starts_with("crossfill: a lookup failed: "))
       and waiting == "crossfill: trying again in 1s"
+  })
+}
+
+test "a wait that comes with an answer is explained, unless no lookup is left" {
+  Peers.headers = [("retry-after", "90")]
+  with_tool(() => {
+    run = run_command("ring --budget 10")
+    expect run.exit_code == 0
+      and run.stderr.lines()
+        == ["crossfill: waiting 90s, as the service asked", "crossfill: used 2 of 10 requests"]
   })
 }
 

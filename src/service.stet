@@ -14,15 +14,16 @@ pub fn from_settings() -> Service {
   Service { site: web.site(url), auth: web.bearer_from_env("DICTIONARY_TOKEN", url) }
 }
 
+// Any response may say how long to wait before the next request.
 pub type Reply =
-  | words(List<List<u8>>)             // in capitals, and each only once
-  | busy(wait: Duration?)             // it's over its limit, and may say for how long
-  | down(why: Text, wait: Duration?)  // another try may work
-  | refused(why: Text)                // another try would only waste the budget
+  | words(List<List<u8>>, wait: Duration?)  // in capitals, and each only once
+  | busy(wait: Duration?)                   // it's over its limit
+  | down(why: Text, wait: Duration?)        // another try may work
+  | refused(why: Text)                      // another try would only waste the budget
 
 // How long the service asked to be left alone.
 pub spec fn Reply.wait(self) -> Duration {
-  if self is :busy(some(wait)) | :down(_, some(wait)) { wait } else { 0s }
+  if self is :words(_, some(wait)) | :busy(some(wait)) | :down(_, some(wait)) { wait } else { 0s }
 }
 
 data WordList is Json { words: List<Text> }
@@ -37,7 +38,7 @@ pub fn Service.ask(self, wanted: [u8]) -> Reply {
   }
 
   // Words only come from the list in a 200, and none of that list is left out.
-  claim if result is :words(words) {
+  claim if result is :words(words, _) {
     (any web.Client.open returned call { call.response.status == 200 })
       and any read_body returned body { is_listing(body, words) }
   }
@@ -77,12 +78,13 @@ pub fn Service.ask(self, wanted: [u8]) -> Reply {
   // With `open`, the timeout is for each silence. With `send`, it would cut off a long answer that
   // was still coming. Without `truncate_body`, a refusal that broke off would lose its Retry-After.
   var call = client.open(path_for(wanted), web.Request { truncate_body: true }) catch failure {
-    return read_failure(failure)
+    wait: Duration? = if failure is :response(response) { asked_wait(response) } else { none }
+    return read_failure(failure, wait)
   }
 
   wait = asked_wait(call.response)
   if call.response.status != 200 { return read_refusal(call.response.status, wait) }
-  body = read_body(edit call) catch failure { return read_failure(failure) }
+  body = read_body(edit call) catch failure { return read_failure(failure, wait) }
   read_words(body, wait)
 }
 
@@ -137,14 +139,14 @@ fn can_pass(failure: web.SendResult) -> Bool {
   }
 }
 
-fn read_failure(failure: web.SendResult) -> Reply {
+fn read_failure(failure: web.SendResult, wait: Duration?) -> Reply {
   match failure {
-    :response(response) => read_refusal(response.status, asked_wait(response))
-    :truncated(status, _) if status != 200 => read_refusal(status, wait: none)
-    :truncated(_, :stalled) => :down("its answer stopped coming", wait: none)
+    :response(response) => read_refusal(response.status, wait)
+    :truncated(status, _) if status != 200 => read_refusal(status, wait)
+    :truncated(_, :stalled) => :down("its answer stopped coming", wait)
     :too_large(_, :body) => :refused("its answer is too large")
     else => if can_pass(failure) {
-      :down(failure.describe(), wait: none)
+      :down(failure.describe(), wait)
     } else {
       :refused(failure.describe())
     }
@@ -175,5 +177,5 @@ fn read_words(body: [u8], wait: Duration?) -> Reply {
   }
 
   // A list may have both "polish" and "Polish", which the search would otherwise try twice.
-  :words(Set.of(list.words.map(word => word.upper_ascii().into_bytes())).keys())
+  :words(Set.of(list.words.map(word => word.upper_ascii().into_bytes())).keys(), wait)
 }

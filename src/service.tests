@@ -32,13 +32,13 @@ fn raw(response: Str) -> List<Step> { [test_peers.send(5, response), Step { acti
 
 test "a list of words is an answer, in any case" {
   expect reply_to(response_steps(5, 200, `{"words": ["cat", "Cot"], "cost": 1}`))
-    == :words(words("CAT COT"))
-  expect reply_to(response_steps(5, 200, `{"words": []}`)) == :words([])
+    == :words(words("CAT COT"), none)
+  expect reply_to(response_steps(5, 200, `{"words": []}`)) == :words([], none)
 }
 
 test "a word that's listed twice is one candidate" {
   expect reply_to(response_steps(5, 200, `{"words": ["cat", "cot", "Cat"]}`))
-    == :words(words("CAT COT"))
+    == :words(words("CAT COT"), none)
 }
 
 test "a body with no list isn't taken for an empty one" {
@@ -59,7 +59,7 @@ test "a 408 and every 5xx are worth another try" {
 }
 
 test "an answer is waited for for 30 s" {
-  expect reply_to(response_steps(29_000, 200, `{"words": []}`)) == :words([])
+  expect reply_to(response_steps(29_000, 200, `{"words": []}`)) == :words([], none)
   expect reply_to(response_steps(31_000, 200, `{"words": []}`)) is :down(_, _)
 }
 
@@ -96,7 +96,7 @@ test "a request isn't sent again when a server that keeps connections open hangs
     },
     () => (ask_for("A."), ask_for("B.")),
   )
-  expect run.result is some((:words(_), :down(_, _))) and requests == 2
+  expect run.result is some((:words(_, _), :down(_, _))) and requests == 2
 }
 
 test "a refusal counts even if its body breaks off" {
@@ -144,7 +144,7 @@ test "an answer that keeps coming may take more than 30 s" {
     test_peers.send(20_000, `{"words":["cat",`),
     test_peers.send(20_000, `"cot"]}`),
   ]
-  expect reply_to(steps) == :words(words("CAT COT"))
+  expect reply_to(steps) == :words(words("CAT COT"), none)
 }
 
 // The next bytes of a body, and the silence before them, which is half a second more than this.
@@ -170,7 +170,7 @@ test "however an answer is spread out, it's read whole unless there's 30 s of si
   if goes_silent {
     expect reply == :down("its answer stopped coming", none)
   } else {
-    expect reply == :words(words("CAT COT CUT"))
+    expect reply == :words(words("CAT COT CUT"), none)
   }
 }
 
