@@ -11,6 +11,7 @@ with scenarios
 
 shared type Dictionary {
   entries: List<List<u8>>,
+  late_entries: List<List<u8>> = [],  // It gains these after its first answer.
   headers: List<(Text, Text)> = [],
   asked: List<Text> = [],
   times: List<Moment> = [],
@@ -24,6 +25,7 @@ Dictionary is Peers {
     @times.push(request.at)
     found =
       @entries.filter(word => is_match(wanted, word.upper_ascii())).map(word => word.utf8_lossy())
+    @entries.append(replace(edit @late_entries, []))
     FakeResponse { headers: @headers, body: json.object().put("words", found).finish() }
   }
 }
@@ -109,6 +111,16 @@ test "it lists every slot that the service has no words for" {
       stdout: "The grid has no fill.\n\nNo possible words:\n  1 across: QA.\n  1 down: Q..\n",
       stderr: "crossfill: used 2 of 10 requests\n",
     }
+  })
+}
+
+test "a word that one answer left out and another listed is still a word" {
+  Peers.entries = words("bat")
+  Peers.late_entries = words("cat")
+  with_tool(() => {
+    run = run_command("--budget 10", input: "CA.#.AT")
+    expect Peers.asked == ["CA.", ".AT"]
+    expect (run.exit_code, picture_in(run)) == (0, "CAT#BAT")
   })
 }
 
