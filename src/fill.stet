@@ -3,7 +3,7 @@ import web
 import ./cache { Cache }
 import ./candidates { Candidates }
 import ./grid { Grid, Slot }
-import ./lookups { Limits, Stop }
+import ./lookups { Limits, Stop, was_sent }
 import ./pattern { agrees, fits, is_word }
 import ./search { has_dead_end }
 import ./service { Service }
@@ -68,6 +68,24 @@ pub fn attempt(puzzle: Grid, dictionary: Service, limits: Limits) -> Attempt {
     every letters: List<u8> {
       if puzzle.is_completed_by(letters) {
         any slot in puzzle.slots { was_left_out(slot.entry_in(letters)) }
+      }
+    }
+  }
+
+  // Whichever answers they came in, the words that were sent never make a fill that's denied, and
+  // none of them fits a slot that's called wordless.
+  claim if succeeds and result.stop is :all_answered and result.outcome is not :filled(_) {
+    every letters: List<u8> {
+      if puzzle.is_completed_by(letters) {
+        any slot in puzzle.slots { not was_sent(slot.entry_in(letters)) }
+      }
+    }
+  }
+
+  claim if succeeds and result.outcome is :lacks_words(wordless, _) {
+    every slot in wordless {
+      every word: List<u8> {
+        if is_word(word) and agrees(slot.read(puzzle.letters), word) { not was_sent(word) }
       }
     }
   }

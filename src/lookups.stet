@@ -19,6 +19,13 @@ pub type Stop = all_answered | budget_spent | service_failed(why: Text)
 
 pub data Gathered { cache: Cache, requests: Size, stop: Stop }
 
+// Whether the service listed this word in its answer to a pattern that the word fits.
+pub spec fn was_sent(word: [u8]) -> Bool {
+  any Service.ask(_, asked) returned reply {
+    agrees(asked, word) and reply is :words(words, _) and words.has(word)
+  }
+}
+
 // Asks until every one of the patterns has an answer, or no more can be asked.
 pub fn gather(dictionary: Service, patterns: [List<u8>], limits: Limits) -> Gathered {
   proved require every wanted in patterns { is_pattern(wanted) }
