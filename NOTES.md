@@ -4,9 +4,6 @@
 - **May a stuck slot go ahead of one with fewer candidates?** The spec says fewest first. The search
   makes one exception: after it takes back a word that was blamed for a repeat, it goes straight to
   the slot that was stuck. Without that, some grids that are settled in a second run on and on.
-- **What if the service contradicts itself?** It may leave a word out of one answer and list it in
-  another. Each slot goes by the first answer that covers it, so "no fill" may then rest on the
-  answer that left the word out.
 
 ## Rules that must always hold
 1. Every across and down entry in my fill is a word that the service confirmed, even one that I
@@ -29,6 +26,8 @@
   earlier one, after that earlier one: "1 across and 2 across are both CAT".
 - Case is ignored. A word from the service is dropped if it has anything but A to Z, or doesn't fit
   the pattern that was asked.
+- A word that one answer lists counts for every slot that it fits, even if another answer left it
+  out.
 - Finding a slot with no words doesn't end the lookups, so that one run reports all such slots.
 - Slots whose lookups went unanswered are listed apart from those with no words.
 - If every slot has words but they can't all agree, or can only by repeating one, the report lists

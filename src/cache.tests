@@ -23,3 +23,12 @@ test "a word that doesn't fit, or isn't all letters, confirms nothing" {
   expect cache.words_for("C..") == words("CAT")
   expect cache.confirms("CAT") and not cache.confirms(each("CATS", "BAT", "C.T"))
 }
+
+test "a pattern gets its words from all of the answers, each once" {
+  var cache = Cache.new()
+  cache.store("C..", words("COT CUT"))
+  cache.store("..T", words("BAT CAT COT"))
+  expect cache.words_for("C..") == words("COT CUT CAT")
+  expect cache.words_for("..T") == words("COT CUT BAT CAT")
+  expect cache.words_for("B..") is none
+}

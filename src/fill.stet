@@ -3,7 +3,7 @@ import web
 import ./cache { Cache }
 import ./candidates { Candidates }
 import ./grid { Grid, Slot }
-import ./lookups { Limits, Stop, was_sent }
+import ./lookups { Limits, Stop, was_answered, was_sent }
 import ./pattern { agrees, fits, is_word }
 import ./search { has_dead_end }
 import ./service { Service }
@@ -15,13 +15,6 @@ pub type Outcome =
 
 pub data Attempt { outcome: Outcome, requests: Size, stop: Stop }
 
-// Whether the service answered a pattern that this word fits, and didn't list it.
-spec fn was_left_out(word: [u8]) -> Bool {
-  any Service.ask(_, asked) returned reply {
-    agrees(asked, word) and reply is :words(words, _) and not words.has(word)
-  }
-}
-
 // The lookups come first. Every pattern that the search meets is a slot's own with more letters
 // fixed, so the cache answers it, and taking a word back never wastes a request.
 pub fn attempt(puzzle: Grid, dictionary: Service, limits: Limits) -> Attempt {
@@ -29,11 +22,7 @@ pub fn attempt(puzzle: Grid, dictionary: Service, limits: Limits) -> Attempt {
 
   // Every entry is a word that the service sent, and the sketch's own squares haven't changed.
   claim if succeeds and result.outcome is :filled(letters) {
-    agrees(puzzle.letters, letters) and every slot in puzzle.slots {
-      any Service.ask(_, _) returned reply {
-        reply is :words(words, _) and words.has(slot.read(letters))
-      }
-    }
+    agrees(puzzle.letters, letters) and every slot in puzzle.slots { was_sent(slot.read(letters)) }
   }
 
   // No two entries are the same word.
@@ -46,15 +35,11 @@ pub fn attempt(puzzle: Grid, dictionary: Service, limits: Limits) -> Attempt {
   }
 
   // A slot is only called wordless if the service answered a pattern that takes it in, and sent no
-  // word for it.
+  // word for it in any answer.
   claim if succeeds and result.outcome is :lacks_words(wordless, _) {
     every slot in wordless {
-      any Service.ask(_, asked) returned reply {
-        agrees(asked, slot.read(puzzle.letters))
-          and reply is :words(words, _)
-          and every word in words {
-            not (is_word(word) and agrees(slot.read(puzzle.letters), word))
-          }
+      was_answered(slot.read(puzzle.letters)) and every word: List<u8> {
+        if is_word(word) and agrees(slot.read(puzzle.letters), word) { not was_sent(word) }
       }
     }
   }
@@ -63,29 +48,13 @@ pub fn attempt(puzzle: Grid, dictionary: Service, limits: Limits) -> Attempt {
   claim if succeeds and result.outcome is :filled(letters) { puzzle.is_completed_by(letters) }
 
   // If everything was answered and there's no fill, then however the grid is completed without a
-  // repeat, one of its entries is a word that the service doesn't have.
+  // repeat, one of its entries is a word that the service was asked for, and never sent.
   claim if succeeds and result.stop is :all_answered and result.outcome is not :filled(_) {
     every letters: List<u8> {
       if puzzle.is_completed_by(letters) {
-        any slot in puzzle.slots { was_left_out(slot.entry_in(letters)) }
-      }
-    }
-  }
-
-  // Whichever answers they came in, the words that were sent never make a fill that's denied, and
-  // none of them fits a slot that's called wordless.
-  claim if succeeds and result.stop is :all_answered and result.outcome is not :filled(_) {
-    every letters: List<u8> {
-      if puzzle.is_completed_by(letters) {
-        any slot in puzzle.slots { not was_sent(slot.entry_in(letters)) }
-      }
-    }
-  }
-
-  claim if succeeds and result.outcome is :lacks_words(wordless, _) {
-    every slot in wordless {
-      every word: List<u8> {
-        if is_word(word) and agrees(slot.read(puzzle.letters), word) { not was_sent(word) }
+        any slot in puzzle.slots {
+          was_answered(slot.entry_in(letters)) and not was_sent(slot.entry_in(letters))
+        }
       }
     }
   }
@@ -108,31 +77,6 @@ pub fn attempt(puzzle: Grid, dictionary: Service, limits: Limits) -> Attempt {
   patterns = puzzle.slots.map(slot => slot.read(puzzle.letters))
   gathered = lookups.gather(dictionary, patterns, limits)
   proof entries_agree(puzzle)
-
-  // The cache drops only words that can't go in a grid, so it denies no other that was sent.
-  prove every word: List<u8> {
-    if gathered.cache.denies(word) and every letter in word { 'A' <= letter <= 'Z' } {
-      was_left_out(word)
-    }
-  }
-
-  // Likewise, a pattern that the cache has no word for was sent none.
-  prove every wanted: List<u8> {
-    if gathered.cache.has_no_word_for(wanted) {
-      any Service.ask(_, asked) returned reply {
-        agrees(asked, wanted)
-          and reply is :words(words, _)
-          and every word in words { not (is_word(word) and agrees(wanted, word)) }
-      }
-    }
-  }
-
-  // And a word that it confirms was sent.
-  prove every word: List<u8> {
-    if any answer in gathered.cache.answers { answer.words.has(word) } {
-      any Service.ask(_, _) returned reply { reply is :words(words, _) and words.has(word) }
-    }
-  }
 
   Attempt {
     outcome: solve(puzzle, gathered.cache),

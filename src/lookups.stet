@@ -19,6 +19,11 @@ pub type Stop = all_answered | budget_spent | service_failed(why: Text)
 
 pub data Gathered { cache: Cache, requests: Size, stop: Stop }
 
+// Whether the service answered this pattern, or a broader one.
+pub spec fn was_answered(wanted: [u8]) -> Bool {
+  any Service.ask(_, asked) returned reply { agrees(asked, wanted) and reply is :words(_, _) }
+}
+
 // Whether the service listed this word in its answer to a pattern that the word fits.
 pub spec fn was_sent(word: [u8]) -> Bool {
   any Service.ask(_, asked) returned reply {
@@ -52,23 +57,17 @@ pub fn gather(dictionary: Service, patterns: [List<u8>], limits: Limits) -> Gath
     }
   }
 
-  // The cache has no word but the service's.
+  // The cache has no word but the service's, and leaves out none that can go in a grid.
   claim if succeeds {
-    every answer in result.cache.answers {
-      every word in answer.words {
-        any Service.ask(_, _) returned reply { reply is :words(words, _) and words.has(word) }
-      }
+    every word: List<u8> {
+      result.cache.confirms(word) == (was_sent(word) and is_word(word))
     }
   }
 
-  // Nor does it leave out any that fit.
+  // Nor does it take a pattern to be answered when it wasn't.
   claim if succeeds {
-    every answer in result.cache.answers {
-      any Service.ask(_, asked) returned reply {
-        asked == answer.asked and reply is :words(words, _) and every word in words {
-          if agrees(asked, word) and is_word(word) { answer.words.has(word) }
-        }
-      }
+    every wanted: List<u8> {
+      if result.cache.knows(wanted) { was_answered(wanted) }
     }
   }
 

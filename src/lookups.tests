@@ -81,7 +81,7 @@ test "one answer serves every slot whose pattern it takes in" {
 test "the budget can be used to its last request, and no further" {
   budget = each(0..=4)
   (gathered, heard) = gather_from([], ".. ... ....", budget)
-  expect heard.size == min(budget, 3) and gathered.cache.answers.size == heard.size
+  expect heard.size == min(budget, 3) and gathered.cache.answered.size == heard.size
   expect gathered.stop == if budget < 3 { :budget_spent } else { :all_answered }
 }
 
