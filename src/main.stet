@@ -77,7 +77,9 @@ fn read_grid(file: cli.File?) -> grid.Grid {
 fn run(options: Options) -> Exit {
   claim web.Http.send.calls.size <= options.budget
   claim before lookups.gather(_, _, limits) {
-    limits.rate.n == options.rate and limits.rate.per == options.per
+    limits.budget == options.budget
+      and limits.rate.n == options.rate
+      and limits.rate.per == options.per
   }
 
   // What's filled is the sketch that was read, and all that's printed is the report of that
