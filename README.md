@@ -58,17 +58,18 @@ and don't say that a run ends, or that it can't crash.
   that the cache then files its answer under.
 - No pattern is asked once it, or a broader one, has been answered.
 - A word only comes from the list in a 200, and none there that fits and is all letters is lost.
+- A status other than 200, 408, 429 or 5xx ends the lookups, whatever becomes of the body.
 - The pattern check accepts a word exactly when it has the pattern's length and fixed letters.
 - When a request starts, fewer than `--rate` others have ended in the last `--per`, and every wait
-  that was read from a `Retry-After` is over. That's by this machine's monotonic clock. A request
-  that was given up on could still reach the service later.
+  that was read from a `Retry-After` is over, even one that came with an answer. That's by this
+  machine's monotonic clock. A request that was given up on could still reach the service later.
 
 **"The grid has no fill"**
 - It's only said if every way to fill the blanks either repeats an entry, or has one that the
-  service left out of its answer to a pattern which that entry fits. So the search never passes over
-  a fill.
+  service was asked for and never sent, in any answer. So the search never passes over a fill.
 - A slot is listed under "No possible words:" only if the service answered a pattern that covers
-  it, and sent no word that fits it.
+  it, and sent no word that fits it, in any answer.
+- Both leave out a word that was only sent for a pattern that it doesn't fit.
 - A report without a fill always lists a slot, so the list of dead ends is never empty.
 
 **The output**
@@ -89,8 +90,10 @@ crash the run. Crossing entries share a letter because both are read from the sa
 
 - Splitting a sketch into rows, and which sketches are refused, as for having an entry twice.
 - That each HTTP call reaches the service as at most one request.
-- Reading `Retry-After`, even from a response that broke off, which failures are tried again, and
-  the growing wait between tries. Also that no wait is longer than it has to be.
+- That a good answer is accepted, however slowly it comes.
+- Reading `Retry-After`, and that it isn't lost with a refusal whose body broke off.
+- Which failures are tried again, and the growing wait between tries. Also that no wait is longer
+  than it has to be.
 - That the search ends, with a fill that passes the check if there is one, and that one request for
   each length is enough.
 - The order in which slots and words are tried. Only the picking of an open slot with the fewest
