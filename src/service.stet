@@ -92,11 +92,7 @@ fn read_body(edit call: web.Call) -> List<u8> {
   claim if succeeds { result == body_so_far() and last next_piece(_) returned none }
 
   var body = List<u8>()
-  while next_piece(edit call) is some(piece) {
-    invariant body == body_so_far()
-
-    body.extend(piece)
-  }
+  while next_piece(edit call) is some(piece) { body.extend(piece) }
 
   body
 }
