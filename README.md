@@ -69,7 +69,7 @@ and don't say that a run ends, or that it can't crash.
   service was asked for and never sent, in any answer. So the search never passes over a fill.
 - A slot is listed under "No possible words:" only if the service answered a pattern that covers
   it, and sent no word that fits it, in any answer.
-- Both leave out a word that was only sent for a pattern that it doesn't fit.
+- For both of those, a word only counts as sent if it fits the pattern that was asked.
 - A report without a fill always lists a slot, so the list of dead ends is never empty.
 
 **The output**
