@@ -1,19 +1,9 @@
 # Notes
 
 ## Open questions
-- **May a stuck slot go ahead of one with fewer candidates?** The spec says fewest first. The search
-  makes one exception: after it takes back a word that was blamed for a repeat, it goes straight to
-  the slot that was stuck. Without that, some grids that are settled in a second run on and on.
-- **Should the search have a time limit?** It has none, and prints nothing while it runs. A blank 15
-  by 15 grid took under a second with 30,000 words, 95 s with 16,000, and was stopped after 5
-  minutes with 18,000. It could give up at a limit and list its dead ends so far.
-- **Should a run end when it's asked for a very long wait?** It waits for as long as `Retry-After`
-  says, even years. It could report what it has learned, and exit with 4.
-- **Should answers be kept between runs?** They aren't, so stopping a run loses all that it paid for,
-  and so does changing a letter and running again. Nor does the next run know of the rate limit's
-  count, or of a wait. A cache on disk would need a rule for when its answers are too old.
-- **Does the service ever cap or page its lists?** Every list is taken to be complete, and other
-  fields such as `next` are ignored. If one isn't, "no fill" may be wrong, with no warning.
+- **How old is an answer that's dated in the future?** That happens once the clock has been set back,
+  and its real age can't be known. It's used if it's no further ahead than `--max-age`, so a small
+  correction costs nothing. Otherwise it counts as too old, and is paid for again.
 
 ## Rules that must always hold
 1. Every across and down entry in my fill is a word that the service confirmed, even one that I
@@ -21,12 +11,16 @@
 2. Where two entries cross they share a letter, and my blocks and letters stay as I sketched them.
 3. A word is accepted for a slot only if it has the slot's length and agrees with every fixed letter.
 4. The service never gets more requests than my budget, whatever goes wrong.
-5. I never pay again for a pattern that has been answered.
-6. The service is never called faster than its limit, or during a wait that it asked for.
+5. I never pay again for a pattern that has been answered in this run. However a run ends, I never
+   pay again for an answer that it saved, until that answer is too old.
+6. The service is never called faster than its limit, or during a wait that it asked for, by one run
+   or by runs that share a file.
 7. I'm never told that a slot has no words, or that my grid has no fill, unless the service's
    answers show it. They don't if its words give a fill without a repeat.
 8. No fill that I'm given has the same word twice, across or down, whether I fixed the entries, the
    search chose them or crossings forced them.
+9. Every word in my fill, and every "no words" or "no fill", rests only on this service's answers
+   that are young enough.
 
 ## Other rules
 - An entry is a run of two or more white squares. A sketch with a white square that's in no entry,
@@ -47,16 +41,43 @@
 - When slots have too few words between them, the one that's left without is listed. That's never
   an entry that the setter wholly fixed.
 - Only whole words count as repeats, so CAT and CATS may both appear.
-- The cache lasts for one run, so a second run pays for its lookups again.
+- A stuck slot may go ahead of one with fewer candidates. The search has no time limit.
+- Every list from the service is taken to be complete, since it never caps or pages them.
 - After a failed request the command waits 1 s, doubling up to 1 minute, or for as long as
   `Retry-After` says if that's longer, even if the response's body broke off. A date there goes by
   the response's `Date` header, or by the local clock if it has none.
 - A `Retry-After` that comes with an answer delays the next lookup too. If a response has several,
-  only the first is read.
+  only the first is read. A wait is sat out however long it is.
 - A 429 is retried until the budget is spent. A 408, a 5xx, an unreadable answer, a failed
   connection or 30 s of silence is retried too, but the fourth of those since the last answer ends
   the run. An answer that keeps coming may take any time.
 - Any other status but 200 ends the run at once, even a 404 or a redirect. So does a 200 of over
   16 MB, or a connection that can't ever work, as with an untrusted certificate.
 - A request counts against the rate limit until a whole period after it has ended.
-- The rate limit is counted for each run by itself. Two runs at once don't know of each other.
+- Runs that don't share a `--cache` file know nothing of each other's answers, requests or waits.
+
+With `--cache FILE`:
+- A saved answer counts just as one from this run does, even an empty list. It costs no budget and
+  no wait, and lookups are planned for the unanswered slots only.
+- Each answer is saved before the next request or the search starts. A kill loses at most the
+  response that was arriving, with its `Retry-After`.
+- If a save fails, the run says so, sends nothing more, prints no report and exits with 5. A file
+  that opens but has no room is a failed save, even a new one. So is one that's removed or replaced
+  during the run.
+- Age runs from an answer's arrival to this run's start, and using an answer doesn't renew it. One
+  that's exactly `--max-age` old is still used, but `0s` uses none from earlier runs.
+- An answer that's too old answers no slot and confirms no word. It's gone for good once a run that
+  it's too old for gets an answer to the same or a broader pattern. Any other answer stays.
+- A run keeps to an earlier run's `Retry-After`, whatever status it came with, and says that it's
+  waiting. The command's own growing wait after a failure starts afresh in each run.
+- Earlier runs' requests count against this run's `--rate` and `--per`, but not its budget. One that
+  a kill cut off counts from when it was sent. `--max-age` affects neither waits nor counts, and a
+  run that needs no request never waits.
+- Time between runs goes by the machine's date. A request or a wait that's dated in the future
+  counts from now.
+- A missing or empty file starts a new cache, which belongs to that `DICTIONARY_URL`, as it's
+  spelled. Neither the token nor the address is written to it, since an address may hold a key.
+- A file is bad input, and is left unchanged, if it belongs to another address, isn't a cache, can't
+  be read or written, is in use by another run, or is damaged other than by a kill or a failed save.
+  One that's been cut short or added to is damaged. A killed run never blocks the next.
+- Complaints about the sketch come before those about the file, and create no file.
