@@ -47,7 +47,7 @@ pub fn gather(dictionary: Service, patterns: [List<u8>], limits: Limits) -> Gath
 
   // A refusal that won't pass is the last request.
   claim before exchange(_, _) {
-    every exchange(_, _) returned earlier { earlier.reply is not :refused(_) }
+    every exchange(_, _) returned earlier { earlier.reply is not :refused(_, _) }
   }
 
   // Nothing is asked that an earlier answer covers.
@@ -115,7 +115,7 @@ pub fn gather(dictionary: Service, patterns: [List<u8>], limits: Limits) -> Gath
           return Gathered { cache, requests, stop: :service_failed(why) }
         }
       }
-      :refused(why) => return Gathered { cache, requests, stop: :service_failed(why) }
+      :refused(why, _) => return Gathered { cache, requests, stop: :service_failed(why) }
     }
 
     pace.count_request(end, pause: setbacks.delay)

@@ -19,11 +19,13 @@ pub type Reply =
   | words(List<List<u8>>, wait: Duration?)  // in capitals, and each only once
   | busy(wait: Duration?)                   // it's over its limit
   | down(why: Text, wait: Duration?)        // another try may work
-  | refused(why: Text)                      // another try would only waste the budget
+  | refused(why: Text, wait: Duration?)     // another try would only waste the budget
 
 // How long the service asked to be left alone.
-pub spec fn Reply.wait(self) -> Duration {
-  if self is :words(_, some(wait)) | :busy(some(wait)) | :down(_, some(wait)) { wait } else { 0s }
+pub fn Reply.wait(self) -> Duration {
+  match self {
+    :words(_, wait) | :busy(wait) | :down(_, wait) | :refused(_, wait) => wait else 0s
+  }
 }
 
 data WordList is Json { words: List<Text> }
@@ -49,25 +51,20 @@ pub fn Service.ask(self, wanted: [u8]) -> Reply {
       if status is 408 | 429 | 500..=599 {
         sent is not :response(_) or result is :busy(_) | :down(_, _)
       } else {
-        result is :refused(_)
+        result is :refused(_, _)
       }
     }
   }
 
   claim every web.Client.open returned call {
-    if 200 < call.response.status < 300 { result is :refused(_) }
+    if 200 < call.response.status < 300 { result is :refused(_, _) }
   }
 
-  // Whatever the status, and whatever becomes of the body, a Retry-After is passed on, unless
-  // there's to be no other request.
-  claim every web.Client.open returned call {
-    result is :refused(_) or result.wait() == (asked_wait(call.response) else 0s)
-  }
+  // Whatever the status, and whatever becomes of the body, a Retry-After is passed on.
+  claim every web.Client.open returned call { result.wait() == (asked_wait(call.response) else 0s) }
 
   claim every web.Client.open failed sent {
-    if sent is :response(response) {
-      result is :refused(_) or result.wait() == (asked_wait(response) else 0s)
-    }
+    if sent is :response(response) { result.wait() == (asked_wait(response) else 0s) }
   }
 
   // Every request has to be counted against the budget, so the client mustn't make any of its own.
@@ -140,11 +137,11 @@ fn read_failure(failure: web.SendResult, wait: Duration?) -> Reply {
     :response(response) => read_refusal(response.status, wait)
     :truncated(status, _) if status != 200 => read_refusal(status, wait)
     :truncated(_, :stalled) => :down("its answer stopped coming", wait)
-    :too_large(_, :body) => :refused("its answer is too large")
+    :too_large(_, :body) => :refused("its answer is too large", wait)
     else => if can_pass(failure) {
       :down(failure.describe(), wait)
     } else {
-      :refused(failure.describe())
+      :refused(failure.describe(), wait)
     }
   }
 }
@@ -156,7 +153,7 @@ fn read_refusal(status: u16, wait: Duration?) -> Reply {
   match status {
     429 => :busy(wait)
     408 | 500..=599 => :down(why, wait)
-    else => :refused(why)
+    else => :refused(why, wait)
   }
 }
 

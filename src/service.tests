@@ -65,14 +65,14 @@ test "an answer is waited for for 30 s" {
 
 test "a connection that can't ever work is final" {
   with Http = web.FakeHttp { replies: [:not_sent(:denied)] } {
-    expect ask_for("C.T") is :refused(_)
+    expect ask_for("C.T") is :refused(_, _)
   }
 }
 
 test "other statuses are final, and a redirect isn't followed" {
   status = each(204, 302, 400, 401, 402, 404)
   expect reply_to(raw("HTTP/1.1 {status} No\r\nlocation: /v1/other\r\n\r\n"))
-    == :refused("it answered with status {status}")
+    == :refused("it answered with status {status}", none)
 }
 
 test "silence, a reset and a body that breaks off are worth another try" {
@@ -103,7 +103,7 @@ test "a refusal counts even if its body breaks off" {
   rest = "No\r\nretry-after: 90\r\ncontent-length: 99\r\n\r\nSlow"
   expect reply_to(raw("HTTP/1.1 429 {rest}")) == :busy(90s)
   expect reply_to(raw("HTTP/1.1 503 {rest}")) == :down("it answered with status 503", 90s)
-  expect reply_to(raw("HTTP/1.1 403 {rest}")) == :refused("it answered with status 403")
+  expect reply_to(raw("HTTP/1.1 403 {rest}")) == :refused("it answered with status 403", 90s)
 }
 
 test "an answer that can't be read may still say how long to wait" {
@@ -127,7 +127,7 @@ test "it's counted by the service's own clock, which may be far from ours" {
 test "a status that's final is final even if its body breaks off" {
   status = each(202, 302)
   expect reply_to(raw("HTTP/1.1 {status} No\r\ncontent-length: 99\r\n\r\nMoved"))
-    == :refused("it answered with status {status}")
+    == :refused("it answered with status {status}", none)
 }
 
 test "a refusal that will pass isn't made final by the size of its body" {
@@ -176,5 +176,16 @@ test "however an answer is spread out, it's read whole unless there's 30 s of si
 
 test "an answer that would be over 16 MB is final" {
   expect reply_to(raw("HTTP/1.1 200 OK\r\ncontent-length: {(16 << 20) + 1}\r\n\r\n"))
-    == :refused("its answer is too large")
+    == :refused("its answer is too large", none)
+}
+
+test "a refusal that's final may still say how long to wait" {
+  status = each(202, 302, 402)
+  expect reply_to(raw("HTTP/1.1 {status} No\r\nretry-after: 90\r\n\r\n"))
+    == :refused("it answered with status {status}", 90s)
+}
+
+test "so may an answer that would be over 16 MB" {
+  head = "HTTP/1.1 200 OK\r\nretry-after: 90\r\ncontent-length: {(16 << 20) + 1}\r\n\r\n"
+  expect reply_to(raw(head)) == :refused("its answer is too large", 90s)
 }
