@@ -1,8 +1,10 @@
 // From a sketch to a fill: looks up its patterns, searches, and checks what the search found.
 import web
 import ./cache { Cache }
+import ./cache_file { CacheFile }
 import ./candidates { Candidates }
 import ./grid { Grid, Slot }
+import ./history { Earlier }
 import ./lookups { Limits, Stop, was_answered, was_sent }
 import ./pattern { agrees, fits, is_word }
 import ./search { has_dead_end }
@@ -17,19 +19,26 @@ pub data Attempt { outcome: Outcome, requests: Size, stop: Stop }
 
 // The lookups come first. Every pattern that the search meets is a slot's own with more letters
 // fixed, so the cache answers it, and taking a word back never wastes a request.
-pub fn attempt(puzzle: Grid, dictionary: Service, limits: Limits) -> Attempt {
+pub fn attempt(
+  puzzle: Grid,
+  dictionary: Service,
+  limits: Limits,
+  earlier: Earlier,
+  edit file: CacheFile?,
+) -> Attempt {
   claim web.Http.send.calls.size <= limits.budget
 
   // Every entry is a word that the service sent, and the sketch's own squares haven't changed.
   claim if succeeds and result.outcome is :filled(letters) {
-    agrees(puzzle.letters, letters) and every slot in puzzle.slots { was_sent(slot.read(letters)) }
+    agrees(puzzle.letters, letters)
+      and every slot in puzzle.slots { was_sent(earlier, slot.read(letters)) }
   }
 
   // No two entries are the same word.
   claim if succeeds and result.outcome is :filled(letters) {
     every later in 0..puzzle.slots.size {
-      every earlier in 0..later {
-        puzzle.slots[earlier].read(letters) != puzzle.slots[later].read(letters)
+      every first in 0..later {
+        puzzle.slots[first].read(letters) != puzzle.slots[later].read(letters)
       }
     }
   }
@@ -38,8 +47,8 @@ pub fn attempt(puzzle: Grid, dictionary: Service, limits: Limits) -> Attempt {
   // word for it in any answer.
   claim if succeeds and result.outcome is :lacks_words(wordless, _) {
     every slot in wordless {
-      was_answered(slot.read(puzzle.letters)) and every word: List<u8> {
-        if is_word(word) and agrees(slot.read(puzzle.letters), word) { not was_sent(word) }
+      was_answered(earlier, slot.read(puzzle.letters)) and every word: List<u8> {
+        if is_word(word) and agrees(slot.read(puzzle.letters), word) { not was_sent(earlier, word) }
       }
     }
   }
@@ -53,7 +62,8 @@ pub fn attempt(puzzle: Grid, dictionary: Service, limits: Limits) -> Attempt {
     every letters: List<u8> {
       if puzzle.is_completed_by(letters) {
         any slot in puzzle.slots {
-          was_answered(slot.entry_in(letters)) and not was_sent(slot.entry_in(letters))
+          was_answered(earlier, slot.entry_in(letters))
+            and not was_sent(earlier, slot.entry_in(letters))
         }
       }
     }
@@ -75,7 +85,7 @@ pub fn attempt(puzzle: Grid, dictionary: Service, limits: Limits) -> Attempt {
   claim if succeeds and result.stop is :budget_spent { result.requests == limits.budget }
 
   patterns = puzzle.slots.map(slot => slot.read(puzzle.letters))
-  gathered = lookups.gather(dictionary, patterns, limits)
+  gathered = lookups.gather(dictionary, patterns, limits, earlier, edit file)
   proof entries_agree(puzzle)
 
   Attempt {

@@ -3,6 +3,12 @@
 // Splits a list such as "CAT COT" into words or patterns.
 pub fn words(list: Str) -> List<List<u8>> { list.words().map(word => copy word.bytes) }
 
+// Whether a fake service lists this word for this pattern.
+pub fn is_match(wanted: Str, word: [u8]) -> Bool {
+  word.size == wanted.size
+    and List.filled_by(word.size, i => if wanted[i] == '.' { word[i] } else { wanted[i] }) == word
+}
+
 // That many different words: AAS, ABS, ACS and so on.
 pub fn three_letter_words(count: Size) -> List<List<u8>> {
   List.filled_by(count, n => ['A' + u8(n / 26), 'A' + u8(n % 26), 'S'])

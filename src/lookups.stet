@@ -4,6 +4,8 @@ import rate_limit
 import system
 import web
 import ./cache { Cache }
+import ./cache_file { CacheFile }
+import ./history { Earlier }
 import ./pace { Pace, count_recent, read_clock }
 import ./pattern { agrees, fits, is_pattern, is_word }
 import ./plan
@@ -19,20 +21,28 @@ pub type Stop = all_answered | budget_spent | service_failed(why: Text)
 
 pub data Gathered { cache: Cache, requests: Size, stop: Stop }
 
-// Whether the service answered this pattern, or a broader one.
-pub spec fn was_answered(wanted: [u8]) -> Bool {
-  any Service.ask(_, asked) returned reply { agrees(asked, wanted) and reply is :words(_, _) }
+// Whether the service answered this pattern or a broader one, in this run or an earlier one.
+pub spec fn was_answered(earlier: Earlier, wanted: [u8]) -> Bool {
+  earlier.cache.knows(wanted)
+    or any Service.ask(_, asked) returned reply { agrees(asked, wanted) and reply is :words(_, _) }
 }
 
 // Whether the service listed this word in its answer to a pattern that the word fits.
-pub spec fn was_sent(word: [u8]) -> Bool {
-  any Service.ask(_, asked) returned reply {
-    agrees(asked, word) and reply is :words(words, _) and words.has(word)
-  }
+pub spec fn was_sent(earlier: Earlier, word: [u8]) -> Bool {
+  earlier.cache.confirms(word)
+    or any Service.ask(_, asked) returned reply {
+      agrees(asked, word) and reply is :words(words, _) and words.has(word)
+    }
 }
 
 // Asks until every one of the patterns has an answer, or no more can be asked.
-pub fn gather(dictionary: Service, patterns: [List<u8>], limits: Limits) -> Gathered {
+pub fn gather(
+  dictionary: Service,
+  patterns: [List<u8>],
+  limits: Limits,
+  earlier: Earlier,
+  edit file: CacheFile?,
+) -> Gathered {
   proved require every wanted in patterns { is_pattern(wanted) }
   claim web.Http.send.calls.size <= limits.budget
 
@@ -42,32 +52,28 @@ pub fn gather(dictionary: Service, patterns: [List<u8>], limits: Limits) -> Gath
   claim before exchange(_, _) {
     last read_clock() returned now
       and count_recent(ends_so_far(), now, limits.rate) < limits.rate.n
-      and every exchange(_, _) returned earlier { now >= earlier.end + earlier.reply.wait() }
+      and every exchange(_, _) returned past { now >= past.end + past.reply.wait() }
   }
 
   // A refusal that won't pass is the last request.
   claim before exchange(_, _) {
-    every exchange(_, _) returned earlier { earlier.reply is not :refused(_, _) }
+    every exchange(_, _) returned past { past.reply is not :refused(_, _) }
   }
 
   // Nothing is asked that an earlier answer covers.
-  claim before Service.ask(_, wanted) {
-    every Service.ask(_, earlier) returned reply {
-      if reply is :words(_, _) { not agrees(earlier, wanted) }
-    }
-  }
+  claim before Service.ask(_, wanted) { not was_answered(earlier, wanted) }
 
   // The cache has no word but the service's, and leaves out none that can go in a grid.
   claim if succeeds {
     every word: List<u8> {
-      result.cache.confirms(word) == (was_sent(word) and is_word(word))
+      result.cache.confirms(word) == (was_sent(earlier, word) and is_word(word))
     }
   }
 
   // Nor does it take a pattern to be answered when it wasn't.
   claim if succeeds {
     every wanted: List<u8> {
-      if result.cache.knows(wanted) { was_answered(wanted) }
+      if result.cache.knows(wanted) { was_answered(earlier, wanted) }
     }
   }
 
@@ -78,20 +84,21 @@ pub fn gather(dictionary: Service, patterns: [List<u8>], limits: Limits) -> Gath
   claim if succeeds and result.stop is :budget_spent { Service.ask.calls.size == limits.budget }
   claim if succeeds { result.requests == Service.ask.calls.size }
 
-  var cache = Cache.new(), waiting = copy patterns, requests: Size = 0, setbacks = Setbacks {}
+  var cache = copy earlier.cache, waiting = patterns.filter(wanted => not cache.knows(wanted))
+  var requests: Size = 0, setbacks = Setbacks {}
   var pace = Pace.new(limits.rate)
   while not waiting.is_empty() {
     invariant every wanted in waiting { patterns.has(wanted) and not cache.knows(wanted) }
     invariant every wanted in patterns { waiting.has(wanted) or cache.knows(wanted) }
-    invariant every Service.ask(_, earlier) returned reply {
+    invariant every Service.ask(_, asked) returned reply {
       if reply is :words(_, _) {
-        every other in waiting { not agrees(earlier, other) }
+        every other in waiting { not agrees(asked, other) }
       }
     }
 
     invariant pace.limit == limits.rate and pace.ends == ends_so_far()
-    invariant every exchange(_, _) returned earlier {
-      pace.paused_until >= earlier.end + earlier.reply.wait()
+    invariant every exchange(_, _) returned past {
+      pace.paused_until >= past.end + past.reply.wait()
     }
 
     if requests == limits.budget { return Gathered { cache, requests, stop: :budget_spent } }
@@ -103,6 +110,7 @@ pub fn gather(dictionary: Service, patterns: [List<u8>], limits: Limits) -> Gath
     Exchange { reply, end } = exchange(dictionary, wanted)
     match reply {
       :words(words, wait) => {
+        if edit file is some(saved) { saved.save_answer(wanted, words) }
         cache.store(wanted, words)
         waiting.retain(other => not fits(wanted, other))
         setbacks = Setbacks { delay: wait else 0s }

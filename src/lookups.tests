@@ -54,7 +54,8 @@ fn gather_from(
   server: Server = Server { port: 80 },
 ) -> (Gathered, List<Heard>) {
   var heard = List<Heard>()
-  dictionary = Service { site: web.site("http://dictionary") }
+  dictionary = Service { address: "http://dictionary", site: web.site("http://dictionary") }
+  limits = Limits { budget, rate: two_a_second }
   run = with_peers(
     24h,
     [server],
@@ -66,7 +67,10 @@ fn gather_from(
       heard.push(Heard { at_ms: event.at_ms, wanted, move })
       steps_for(move)
     },
-    () => gather(dictionary, words(patterns), Limits { budget, rate: two_a_second }),
+    () => {
+      var file: CacheFile? = none
+      gather(dictionary, words(patterns), limits, Earlier {}, edit file)
+    },
   )
   (run.result else panic("the lookups never ended"), heard)
 }

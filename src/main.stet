@@ -1,4 +1,4 @@
-// crossfill --budget N [--rate N] [--per DURATION] [GRID]
+// crossfill --budget N [--rate N] [--per DURATION] [--cache FILE] [GRID]
 //
 // Fills a crossword grid with words from the dictionary service at DICTIONARY_URL.
 import cli
@@ -7,8 +7,10 @@ import io
 import rate_limit
 import system
 import web
+import ./cache_file { CacheFile }
 import ./fill { Attempt }
 import ./grid
+import ./history { Earlier }
 import ./lookups { Limits }
 import ./report
 import ./service
@@ -27,6 +29,7 @@ data Options {
   budget: Budget,     // the most requests to send
   rate: Rate = 1,     // how many requests the service allows in each period
   per: Period = 1s,   // the length of that period
+  cache: cli.File?,   // a file that keeps the answers between runs
 }
 
 Options is cli.Cli { sketch as "GRID" }
@@ -74,9 +77,16 @@ fn read_grid(file: cli.File?) -> grid.Grid {
   }
 }
 
+fn cache_failure(error: cache_file.Error) -> Failure {
+  match error {
+    :unusable(why) => Failure { exit: :bad_input, message: "can't use the cache {why}" }
+    :not_saved(why) => Failure { exit: :output_lost, message: "can't save to the cache {why}" }
+  }
+}
+
 fn run(options: Options) -> Exit {
   claim web.Http.send.calls.size <= options.budget
-  claim before lookups.gather(_, _, limits) {
+  claim before lookups.gather(_, _, limits, _, _) {
     limits.budget == options.budget
       and limits.rate.n == options.rate
       and limits.rate.per == options.per
@@ -84,20 +94,33 @@ fn run(options: Options) -> Exit {
 
   // What's filled is the sketch that was read, and all that's printed is the report of that
   // attempt.
-  claim before fill.attempt(puzzle, _, _) {
+  claim before fill.attempt(puzzle, _, _, _, _) {
     any read_grid(_) returned sketched { identical(sketched, puzzle) }
   }
 
   claim io.write_stdout.calls.size <= 1
   claim before io.write_stdout(text) {
-    any fill.attempt(puzzle, _, _) returned attempt { text == report.of(puzzle, attempt) }
+    any fill.attempt(puzzle, _, _, _, _) returned attempt { text == report.of(puzzle, attempt) }
   }
 
   dictionary = service.from_settings() catch e { fail Failure { exit: :bad_input, message: "{e}" } }
   puzzle = read_grid(options.sketch)
+  var file: CacheFile? = none
+  if options.cache is some(name) {
+    file = cache_file.open(name.path(), dictionary.address) catch e { fail cache_failure(e) }
+  }
+
+  earlier = if file is some(saved) { saved.history.recall() } else { Earlier {} }
   rate = rate_limit.WindowLimit { n: options.rate, per: options.per }
-  attempt = fill.attempt(puzzle, dictionary, Limits { budget: options.budget, rate }) catch e {
-    fail Failure { exit: :service_failed, message: "the lookups were interrupted: {e}" }
+  limits = Limits { budget: options.budget, rate }
+  attempt = fill.attempt(puzzle, dictionary, limits, earlier, edit file) catch e {
+    fail match e {
+      cache_file.Error(error) => cache_failure(error)
+      NoAnswer(why) => Failure {
+        exit: :service_failed,
+        message: "the lookups were interrupted: {why}",
+      }
+    }
   }
 
   if attempt.stop is :service_failed(why) { say("the dictionary service failed: {why}") }
@@ -115,7 +138,7 @@ fn main() -> u8 {
   claim run.calls.size <= 1 and lookups.gather.calls.size <= 1
 
   // The exit code says how the attempt ended, unless its report couldn't be written.
-  claim every fill.attempt(_, _, _) returned attempt {
+  claim every fill.attempt(_, _, _, _, _) returned attempt {
     if io.write_stdout failed _ {
       result == 5
     } else {

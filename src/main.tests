@@ -4,7 +4,8 @@ import server/scenarios {
   CommandResult, FakeResponse, PeerRequest, Peers, checkpoint, peer_address, run_command, set_peer,
 }
 import ./helpers {
-  SmallSketch, SmallWord, dictionary_of, has_fill, is_fill_of, sketch_of, three_letter_words, words,
+  SmallSketch, SmallWord, dictionary_of, has_fill, is_fill_of, is_match, sketch_of,
+  three_letter_words, words,
 }
 
 with scenarios
@@ -28,11 +29,6 @@ Dictionary is Peers {
     @entries.append(replace(edit @late_entries, []))
     FakeResponse { headers: @headers, body: json.object().put("words", found).finish() }
   }
-}
-
-fn is_match(wanted: Str, word: [u8]) -> Bool {
-  word.size == wanted.size
-    and List.filled_by(word.size, i => if wanted[i] == '.' { word[i] } else { wanted[i] }) == word
 }
 
 const english = "CAB CAT COW TEN WIN OX"

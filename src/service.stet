@@ -6,12 +6,13 @@ import time
 import web
 import ./pattern { is_pattern }
 
-pub data Service { site: web.Site, auth: web.Auth? = none }
+pub data Service { address: Text, site: web.Site, auth: web.Auth? = none }
 
 pub fn from_settings() -> Service {
   url = settings.url("DICTIONARY_URL") else fail error.other("DICTIONARY_URL isn't set")
-  if not settings.has("DICTIONARY_TOKEN") { return Service { site: web.site(url) } }
-  Service { site: web.site(url), auth: web.bearer_from_env("DICTIONARY_TOKEN", url) }
+  dictionary = Service { address: Str(url), site: web.site(url) }
+  if not settings.has("DICTIONARY_TOKEN") { return dictionary }
+  Service { ..dictionary, auth: web.bearer_from_env("DICTIONARY_TOKEN", url) }
 }
 
 // Any response may say how long to wait before the next request.

@@ -8,7 +8,7 @@ with fake_net, Http = client.new_pool(quiet: true)
 const port_80 = [Server { port: 80 }]
 
 fn ask_for(wanted: Str) -> Reply {
-  Service { site: web.site("http://dictionary/v1") }.ask(wanted)
+  Service { address: "http://dictionary/v1", site: web.site("http://dictionary/v1") }.ask(wanted)
 }
 
 // What `ask` makes of a server that takes these steps when it gets a request.

@@ -1,0 +1,192 @@
+// These tests run the real main several times on one cache file, against a fake service.
+import json
+import server/scenarios {
+  CommandResult, FakeResponse, PeerRequest, Peers, becomes_true, main_host, peer_address,
+  read_file_bytes, run_command, set_disk_fault, start_command, write_file,
+}
+import ./helpers { is_match, words }
+import ./main
+
+with scenarios
+
+shared type Dictionary {
+  entries: List<List<u8>> = words("at cab cat cats cot dog"),
+  // Each of these is used for one request, before it goes back to answering at once.
+  script: List<FakeResponse> = [],
+  asked: List<Text> = [],
+  times: List<Moment> = [],
+}
+
+Dictionary is Peers {
+  fn respond(edit self, request: PeerRequest) -> FakeResponse {
+    wanted = request.query.get("pattern") else panic("a request has no pattern")
+    @asked.push(wanted)
+    @times.push(request.at)
+    found =
+      @entries.filter(word => is_match(wanted, word.upper_ascii())).map(word => word.utf8_lossy())
+    response = if @script.is_empty() { FakeResponse {} } else { @script.remove(0) }
+    FakeResponse { ..response, body: json.object().put("words", found).finish() }
+  }
+}
+
+with Peers = Dictionary {}
+
+const held_open = FakeResponse { delay_ms: 25_000 }
+
+fn with_tool(scene: fn()) {
+  scenarios.run(
+    main.main,
+    autostart: false,
+    settings: ["DICTIONARY_URL={peer_address("dictionary")}"],
+    scene,
+  )
+}
+
+fn crossfill(sketch: Str, options: Str = "--budget 10") -> CommandResult {
+  run_command("--cache saved {options}", input: sketch)
+}
+
+// The first line of the fill, or else the exit code.
+fn fill_of(sketch: Str, options: Str = "--budget 10") -> Text {
+  run = crossfill(sketch, options)
+  if run.exit_code == 0 { run.stdout.lines()[0] } else { "exit {run.exit_code}" }
+}
+
+fn refusal(why: Str) -> CommandResult {
+  CommandResult { exit_code: 2, stderr: "crossfill: can't use the cache {why}\n" }
+}
+
+test "a second run works from the file alone" {
+  Peers.entries = words("cab cot")
+  with_tool(() => {
+    first = crossfill("CA.#.OT")
+    expect first.exit_code == 0 and first.stdout.starts_with("CAB#COT\n") and Peers.asked.size == 2
+    expect crossfill("CA.#.OT", "--budget 0")
+      == CommandResult { stdout: first.stdout, stderr: "crossfill: used 0 of 0 requests\n" }
+    expect Peers.asked.size == 2
+  })
+}
+
+test "a saved answer serves narrower patterns, and an empty one is kept too" {
+  Peers.entries = words("cat dog")
+  with_tool(() => {
+    expect crossfill("...").exit_code == 0
+    expect fill_of("D.G#C..") == "DOG#CAT"
+    run = crossfill("..X")
+    expect run.exit_code == 1 and run.stdout.ends_with("No possible words:\n  1 across: ..X\n")
+    expect Peers.asked == ["..."]
+
+    expect fill_of("....") == "exit 1" and fill_of("....") == "exit 1"
+    expect Peers.asked == ["...", "...."]
+  })
+}
+
+test "a run that spent its budget is carried on by the next" {
+  Peers.entries = words("at cat cats")
+  with_tool(() => {
+    run = crossfill("..#...#....", "--budget 2")
+    expect run.exit_code == 3 and run.stdout.ends_with("Not answered:\n  3 across: ....\n")
+    expect fill_of("..#...#....", "--budget 1") == "AT#CAT#CATS"
+    expect Peers.asked == ["..", "...", "...."]
+  })
+}
+
+test "a slot that's answered doesn't broaden the lookup for the others" {
+  with_tool(() => {
+    _ = crossfill("D..")
+    expect fill_of("D..#CA.#CO.", "--budget 1") == "DOG#CAB#COT" and Peers.asked == ["D..", "C.."]
+  })
+}
+
+test "saved words are pooled with this run's" {
+  with_tool(() => {
+    Peers.entries = words("bat")
+    expect fill_of("CA.") == "exit 1"
+    Peers.entries = words("bat cat")
+    expect fill_of("CA.#.AT") == "CAT#BAT" and Peers.asked == ["CA.", ".AT"]
+  })
+}
+
+test "a run keeps others out until it's killed, and what it had bought is kept" {
+  Peers.entries = words("at cat cats")
+  Peers.script = [FakeResponse {}, held_open]
+  with_tool(() => {
+    write_file("sketch", "..#...#....")
+    first = start_command("sketch --cache saved --budget 10")
+    expect becomes_true(5s, () => Peers.asked.size == 2)
+    before = read_file_bytes("saved")
+    expect crossfill("..#...#....") == refusal(`"saved": another run is using it`)
+    expect read_file_bytes("saved") == before
+
+    first.signal(:kill)
+    _ = first.wait_for_exit(1s)
+    expect fill_of("..#...#....") == "AT#CAT#CATS" and Peers.asked == ["..", "...", "...", "...."]
+  })
+}
+
+test "a file belongs to its address, even before it has an answer" {
+  with_tool(() => {
+    _ = crossfill("CA.", each("--budget 0", "--budget 1"))
+    (before, requests) = (read_file_bytes("saved"), Peers.asked.size)
+    other = each(peer_address("other"), "{peer_address("dictionary")}/?language=fr")
+    expect run_command("DICTIONARY_URL={other} --cache saved --budget 10", input: "CA.")
+      == refusal(`"saved": it belongs to another address than DICTIONARY_URL's`)
+    expect read_file_bytes("saved") == before and Peers.asked.size == requests
+  })
+}
+
+test "the token isn't saved, even if it's in the address, and it may change" {
+  with_tool(() => {
+    address = "DICTIONARY_URL={peer_address("dictionary")}/?key=s3cret"
+    for token in ["s3cret", "another"] {
+      run = run_command("{address} DICTIONARY_TOKEN={token} --cache saved --budget 1", input: "CA.")
+      expect run.exit_code == 0 and Peers.asked.size == 1
+      expect read_file_bytes("saved") is some(saved) and not saved.contains("s3cret")
+    }
+  })
+}
+
+test "a file that can't be used is bad input, and is left alone" {
+  with_tool(() => {
+    _ = crossfill("CA.")
+    saved = read_file_bytes("saved") else panic("nothing was saved")
+    write_file("sketch", "CA.\n")
+    write_file("cut", saved[..saved.size - 9])
+    write_file("folder/locked", saved)
+    main_host().edit_disk(disk => disk.denied.push("folder/locked"))
+    (name, why) = each(
+      ("sketch", "it isn't a cache"),
+      ("cut", "it's damaged"),
+      ("nowhere/saved", "no such file or folder"),
+      ("folder", "it's a folder"),
+      ("folder/locked", "access is denied"),
+    )
+    before = main_host().edit_disk(disk => copy disk.files)
+    expect run_command("sketch --cache {name} --budget 10") == refusal("\"{name}\": {why}")
+    expect main_host().edit_disk(disk => copy disk.files) == before and Peers.asked.size == 1
+  })
+}
+
+test "complaints about the sketch come first, and create no file" {
+  with_tool(() => {
+    expect run_command("--cache {each("saved", "nowhere/saved")} --budget 9", input: "..\n.")
+      == CommandResult { exit_code: 2, stderr: "crossfill: row 2 isn't as long as the first row\n" }
+    expect read_file_bytes("saved") is none
+  })
+}
+
+test "a save that fails ends the run, and earlier answers stay usable" {
+  Peers.script = [FakeResponse {}, FakeResponse { delay_ms: 2000 }]
+  with_tool(() => {
+    write_file("sketch", "..#...#....")
+    run = start_command("sketch --cache saved --budget 10")
+    expect becomes_true(5s, () => Peers.asked.size == 2)
+    set_disk_fault(each(:full, :error))
+    expect run.wait_for_exit(1m) == 5 and run.stdout() == "" and Peers.asked.size == 2
+    expect run.stderr().starts_with(`crossfill: can't save to the cache "saved": `)
+
+    set_disk_fault(:ok)
+    expect fill_of("..", "--budget 0") == "AT"
+    expect fill_of("..#...#....") == "AT#CAB#CATS" and Peers.asked[2..] == ["...", "...."]
+  })
+}
