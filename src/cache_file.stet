@@ -2,16 +2,16 @@
 import bytes
 import io
 import sha256
-import ./history { Answer, Event, History }
+import ./history { AgeLimit, Answer, Earlier, Event, History }
 import ./journal { Journal }
 import ./pattern { fits, is_word }
 
 // `unusable` leaves the file as it was.
 pub type Error = unusable(why: Text) | not_saved(why: Text)
 
-pub type CacheFile { journal: Journal, pub readonly history: History }
+pub type CacheFile { journal: Journal, history: History, limit: AgeLimit, too_old: List<List<u8>> }
 
-pub fn open(path: Path, address: Str) -> CacheFile {
+pub fn open(path: Path, address: Str, max_age: Duration, run_start: Moment) -> CacheFile {
   (opened, records) = journal.open(path) catch e {
     match e {
       journal.Problem(problem) => fail unusable(path, problem.message)
@@ -20,31 +20,35 @@ pub fn open(path: Path, address: Str) -> CacheFile {
   }
 
   address_hash = sha256.sha256(address)
-  if records.is_empty() {
-    var file = CacheFile { journal: opened, history: History { address_hash } }
-    file.add_record(bytes.encode(file.history))
-    return file
-  }
-
-  saved = replay(records) else fail unusable(path, journal.Problem.damaged.message)
+  saved = replay(records, address_hash) else fail unusable(path, journal.Problem.damaged.message)
   if saved.address_hash != address_hash {
     fail unusable(path, "it belongs to another address than DICTIONARY_URL's")
   }
 
-  CacheFile { journal: opened, history: saved }
+  limit = AgeLimit { max_age, run_start, opened: Clock.now() }
+  too_old =
+    saved.answers.filter_map(answer => if limit.allows(answer) { none } else { copy answer.asked })
+  var file = CacheFile { journal: opened, history: saved, limit, too_old }
+  if records.is_empty() { file.add_record(bytes.encode(file.history)) }
+  file
 }
 
 fn unusable(path: Path, why: Str) -> Error { :unusable("\"{path}\": {why}") }
 
-fn replay(records: [List<u8>]) -> History? {
-  var saved = try bytes.try_decode<History>(try records.first())
+fn replay(records: [List<u8>], address_hash: [u8; 32]) -> History? {
+  first = records.first() else return History { address_hash }
+  var saved = try bytes.try_decode<History>(first)
   for record in records[1..] { saved.apply(try bytes.try_decode<Event>(record)) }
   saved
 }
 
+pub fn CacheFile.recall(self) -> Earlier { @history.recall(@limit) }
+
 pub fn CacheFile.save_answer(edit self, asked: [u8], words: [List<u8>]) {
   usable = words.filter(word => fits(asked, word) and is_word(word))
-  @save(:answered(Answer { asked, words: usable, arrived: Clock.now() }))
+  replaces = @too_old.filter(other => fits(asked, other))
+  @save(:answered(Answer { asked, words: usable, arrived: Clock.now() }, replaces))
+  @too_old.retain(other => not fits(asked, other))
 }
 
 fn CacheFile.save(edit self, take event: Event) {

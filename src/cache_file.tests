@@ -1,8 +1,8 @@
 // These tests run the real main several times on one cache file, against a fake service.
 import json
 import server/scenarios {
-  CommandResult, FakeResponse, PeerRequest, Peers, becomes_true, main_host, peer_address,
-  read_file_bytes, run_command, set_disk_fault, start_command, write_file,
+  CommandResult, FakeResponse, PeerRequest, Peers, becomes_true, main_host, move_clock,
+  peer_address, read_file_bytes, run_command, set_disk_fault, start_command, wait, write_file,
 }
 import ./helpers { is_match, words }
 import ./main
@@ -188,5 +188,97 @@ test "a save that fails ends the run, and earlier answers stay usable" {
     set_disk_fault(:ok)
     expect fill_of("..", "--budget 0") == "AT"
     expect fill_of("..#...#....") == "AT#CAB#CATS" and Peers.asked[2..] == ["...", "...."]
+  })
+}
+
+test "an answer that's too old stays until a new one replaces it" {
+  Peers.entries = words("cab")
+  with_tool(() => {
+    expect fill_of("CA.") == "CAB"
+    Peers.entries = words("cat")
+    wait(2s)
+    run = crossfill("CA.", "--max-age 1s --budget 0")
+    expect run.exit_code == 3 and run.stdout.ends_with("Not answered:\n  1 across: CA.\n")
+    expect fill_of("CA.") == "CAB" and Peers.asked.size == 1
+    expect fill_of("CA.", "--max-age 1s --budget 10") == "CAT" and Peers.asked.size == 2
+
+    gone = crossfill("CAB")
+    expect gone.exit_code == 1 and gone.stdout.ends_with("No possible words:\n  1 across: CAB\n")
+    expect Peers.asked.size == 2
+  })
+}
+
+test "an answer lasts for 30 days, however often it's used" {
+  with_tool(() => {
+    _ = crossfill("CA.")
+    wait(720h - 1m)
+    expect fill_of("CA.", "--budget 0") == "CAB"
+    wait(2m)
+    expect fill_of("CA.", "--budget 0") == "exit 3"
+    expect fill_of("CA.", "--budget 0 --max-age 31d") == "CAB"
+  })
+}
+
+test "age runs from an answer's arrival to the run's start" {
+  Peers.script = [FakeResponse { delay_ms: 20_000 }]
+  with_tool(() => {
+    _ = crossfill("CA.")
+    slow = start_command("--cache saved --budget 0 --max-age 5s")
+    wait(1m)
+    _ = crossfill("D..")
+    slow.type_text("CA.#D..")
+    slow.close_input()
+    expect slow.wait_for_exit(1s) == 0
+  })
+}
+
+test "only a broader answer replaces an old one, and none replaces a young one" {
+  (second, options, kept) = each(
+    ("C..", "--max-age 1s", false),
+    ("CAB", "--max-age 1s", true),
+    (".AB", "--max-age 1s", true),
+    ("C..", "", true),
+  )
+  with_tool(() => {
+    _ = crossfill("CA.")
+    Peers.entries = []
+    wait(2s)
+    expect fill_of(second, "--budget 1 {options}") == if options == "" { "CAB" } else { "exit 1" }
+    expect fill_of("CAB", "--budget 0") == if kept { "CAB" } else { "exit 1" }
+  })
+}
+
+test "a run's own answer isn't replaced by a broader one, even with 0s" {
+  with_tool(() => {
+    _ = crossfill("CA.")
+    write_file("sketch", "CA.#D..#.O.")
+    Peers.script = [FakeResponse {}, FakeResponse { status: 429 }, FakeResponse { status: 429 }]
+    run = start_command("sketch --cache saved --budget 6 --max-age 0s")
+    expect becomes_true(5s, () => Peers.asked.size == 2)
+    Peers.entries = words("cot dog")
+    expect run.wait_for_exit(1m) == 0 and Peers.asked[1] == "CA." and Peers.asked.last() == "..."
+    expect fill_of("CAB", "--budget 0") == "CAB"
+  })
+}
+
+test "setting the clock back a little costs nothing, but a date far ahead isn't trusted" {
+  with_tool(() => {
+    _ = crossfill("CA.")
+    move_clock(-1h)
+    expect fill_of("CA.", "--budget 0") == "CAB"
+    expect fill_of("CA.", "--budget 0 --max-age 0s") == "exit 3"
+    move_clock(-8760h)
+    expect fill_of("CA.", "--budget 0") == "exit 3"
+  })
+}
+
+test "--max-age needs --cache, and can't be negative" {
+  with_tool(() => {
+    run = run_command(
+      each("--max-age 1h", "--max-age 30d", "--cache saved --max-age=-1s") + " --budget 9",
+      input: "CA.",
+    )
+    expect run.exit_code == 2 and run.stdout == "" and run.stderr.contains("--max-age")
+    expect Peers.asked.is_empty() and read_file_bytes("saved") is none
   })
 }

@@ -1,4 +1,4 @@
-// crossfill --budget N [--rate N] [--per DURATION] [--cache FILE] [GRID]
+// crossfill --budget N [--rate N] [--per DURATION] [--cache FILE [--max-age DURATION]] [GRID]
 //
 // Fills a crossword grid with words from the dictionary service at DICTIONARY_URL.
 import cli
@@ -30,11 +30,15 @@ data Options {
   rate: Rate = 1,     // how many requests the service allows in each period
   per: Period = 1s,   // the length of that period
   cache: cli.File?,   // a file that keeps the answers between runs
-}
+  max_age: Age?,      // how old an answer from that file may be (30d by default)
+} where max_age is none or cache is not none, "--max-age needs --cache"
 
 Options is cli.Cli { sketch as "GRID" }
 
 type Budget = Size
+type Age = Duration where it >= 0s, "can't be negative"
+
+const default_max_age = 24h * 30
 
 // These are the ranges that the rate limit's window can count.
 type Rate = Int where 1 <= it <= 0x7fff_ffff
@@ -103,14 +107,18 @@ fn run(options: Options) -> Exit {
     any fill.attempt(puzzle, _, _, _, _) returned attempt { text == report.of(puzzle, attempt) }
   }
 
+  start = Clock.now()
   dictionary = service.from_settings() catch e { fail Failure { exit: :bad_input, message: "{e}" } }
   puzzle = read_grid(options.sketch)
   var file: CacheFile? = none
   if options.cache is some(name) {
-    file = cache_file.open(name.path(), dictionary.address) catch e { fail cache_failure(e) }
+    max_age = options.max_age else default_max_age
+    file = cache_file.open(name.path(), dictionary.address, max_age, start) catch e {
+      fail cache_failure(e)
+    }
   }
 
-  earlier = if file is some(saved) { saved.history.recall() } else { Earlier {} }
+  earlier = if file is some(saved) { saved.recall() } else { Earlier {} }
   rate = rate_limit.WindowLimit { n: options.rate, per: options.per }
   limits = Limits { budget: options.budget, rate }
   attempt = fill.attempt(puzzle, dictionary, limits, earlier, edit file) catch e {
