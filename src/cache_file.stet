@@ -4,7 +4,9 @@ import io
 import sha256
 import ./history { AgeLimit, Answer, Earlier, Event, History }
 import ./journal { Journal }
+import ./pace { read_clock }
 import ./pattern { fits, is_word }
+import ./service { Reply }
 
 // `unusable` leaves the file as it was.
 pub type Error = unusable(why: Text) | not_saved(why: Text)
@@ -42,12 +44,29 @@ fn replay(records: [List<u8>], address_hash: [u8; 32]) -> History? {
   saved
 }
 
-pub fn CacheFile.recall(self) -> Earlier { @history.recall(@limit) }
+pub fn CacheFile.recall(self) -> Earlier { @history.recall(@limit, read_clock()) }
 
-pub fn CacheFile.save_answer(edit self, asked: [u8], words: [List<u8>]) {
+// A request is saved before it's sent, in case a kill cuts it off. Saving takes time, so the
+// request is dated a little ahead, and again if the disk was slower than that.
+pub fn CacheFile.save_request(edit self) {
+  var margin = 50ms, by = Clock.now() + margin
+  @save(:sending(by))
+  while Clock.now() > by {
+    margin *= 2
+    by = Clock.now() + margin
+    @save(:lasted(by, wait: 0s))
+  }
+}
+
+pub fn CacheFile.save_reply(edit self, asked: [u8], reply: Reply) {
+  // The wait goes first, so that it's kept even if there's no room for the words.
+  arrived = Clock.now()
+  @save(:lasted(arrived, reply.wait()))
+
+  :words(words, _) = reply else return
   usable = words.filter(word => fits(asked, word) and is_word(word))
   replaces = @too_old.filter(other => fits(asked, other))
-  @save(:answered(Answer { asked, words: usable, arrived: Clock.now() }, replaces))
+  @save(:answered(Answer { asked, words: usable, arrived }, replaces))
   @too_old.retain(other => not fits(asked, other))
 }
 

@@ -282,3 +282,120 @@ test "--max-age needs --cache, and can't be negative" {
     expect Peers.asked.is_empty() and read_file_bytes("saved") is none
   })
 }
+
+fn asking_to_wait(status: Int, seconds: Int) -> FakeResponse {
+  FakeResponse { status, headers: [("retry-after", "{seconds}")] }
+}
+
+fn last_gap() -> Duration {
+  Peers.times[Peers.times.size - 1] - Peers.times[Peers.times.size - 2]
+}
+
+test "a run keeps to an earlier run's wait, unless it needs no request" {
+  Peers.entries = words("cab cot")
+  Peers.script = [FakeResponse {}, asking_to_wait(429, 4)]
+  with_tool(() => {
+    expect fill_of("CA.") == "CAB" and fill_of(".OT", "--budget 1") == "exit 3"
+    expect crossfill("CA.").stderr == "crossfill: used 0 of 10 requests\n"
+    expect crossfill(".OT", "--budget 0").stderr == "crossfill: used 0 of 0 requests\n"
+    expect Clock.now() - Peers.times[1] < 500ms
+
+    run = crossfill(".OT")
+    expect run.stdout.starts_with("COT\n") and 4s <= last_gap() < 5s
+    expect run.stderr.lines()
+      == ["crossfill: waiting 4s, as the service asked", "crossfill: used 1 of 10 requests"]
+  })
+}
+
+test "a wait is kept whatever it came with, and whatever --max-age is" {
+  Peers.script = [asking_to_wait(each(200, 202, 403, 429, 503), 90)]
+  with_tool(() => {
+    _ = crossfill("CA.", "--budget 1")
+    wait(30s)
+    expect fill_of("D..", "--budget 1 --max-age 0s") == "DOG" and 90s <= last_gap() < 91s
+    expect crossfill("..", "--budget 1").stderr == "crossfill: used 1 of 1 request\n"
+  })
+}
+
+test "a run that's killed in a wait leaves the rest of it to the next" {
+  Peers.script = [asking_to_wait(429, 90)]
+  with_tool(() => {
+    write_file("sketch", "CA.")
+    for _ in 0..2 {
+      run = start_command("sketch --cache saved --budget 10")
+      wait(20s)
+      run.signal(:kill)
+      _ = run.wait_for_exit(1s)
+    }
+
+    expect fill_of("CA.") == "CAB" and Peers.asked.size == 2 and 90s <= last_gap() < 91s
+  })
+}
+
+test "earlier runs' requests count against the rate, and not the budget" {
+  options = "--rate 1 --per 3s --budget 1 " + each("", "--max-age 0s")
+  with_tool(() => {
+    expect fill_of("CA.", options) == "CAB" and fill_of(".OT", options) == "COT"
+    expect 3s <= last_gap() < 4s
+  })
+}
+
+test "they count against this run's own rate, whatever theirs was" {
+  with_tool(() => {
+    for sketch in ["..", "CA.", "D..", "...."] {
+      _ = crossfill(sketch, "--budget 1 --rate 100")
+      wait(10s)
+    }
+
+    _ = crossfill("CO.", "--budget 1 --rate 2 --per 1h")
+    expect 1h <= Peers.times[4] - Peers.times[2] < 1h + 1s
+  })
+}
+
+test "a request counts from its end, or if a kill cut it off, from when it was sent" {
+  Peers.script = [held_open]
+  is_killed = each(true, false)
+  with_tool(() => {
+    write_file("sketch", "CA.")
+    run = start_command("sketch --cache saved --budget 1")
+    wait(20s)
+    if is_killed { run.signal(:kill) }
+    _ = run.wait_for_exit(1m)
+    _ = crossfill("D..", "--budget 1 --per 1m")
+    expect last_gap().seconds() == if is_killed { 60 } else { 85 }
+  })
+}
+
+test "a slow disk doesn't make a request that was cut off count from too early" {
+  Peers.script = [held_open]
+  with_tool(() => {
+    write_file("sketch", "CA.")
+    set_disk_fault(:slow(1s))
+    run = start_command("sketch --cache saved --budget 1")
+    expect becomes_true(1m, () => Peers.asked.size == 1)
+    run.signal(:kill)
+    _ = run.wait_for_exit(1s)
+    set_disk_fault(:ok)
+    _ = crossfill("D..", "--budget 1 --per 1m")
+    expect last_gap() >= 1m
+  })
+}
+
+test "setting the clock back doesn't lengthen a wait by as much" {
+  Peers.script = [asking_to_wait(429, 90)]
+  with_tool(() => {
+    _ = crossfill("CA.", "--budget 1")
+    move_clock(-8760h)
+    start = Clock.monotonic()
+    expect fill_of("CA.") == "CAB" and 90s <= Clock.monotonic() - start < 91s
+  })
+}
+
+test "a request that can't be saved isn't sent" {
+  with_tool(() => {
+    if each(true, false) { _ = crossfill("CA.", "--budget 0") }
+    set_disk_fault(:full)
+    run = crossfill("CA.")
+    expect run.exit_code == 5 and run.stdout == "" and Peers.asked.is_empty()
+  })
+}

@@ -26,6 +26,7 @@ pub fn attempt(
   earlier: Earlier,
   edit file: CacheFile?,
 ) -> Attempt {
+  proved require earlier.ends.is_sorted()
   claim web.Http.send.calls.size <= limits.budget
 
   // Every entry is a word that the service sent, and the sketch's own squares haven't changed.

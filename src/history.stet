@@ -4,18 +4,36 @@ import ./cache { Cache }
 
 pub data Answer { asked: List<u8>, words: List<List<u8>>, arrived: Moment }
 
-// `address_hash` stands for the service's address, which may have a key in it.
-pub data History { address_hash: [u8; 32], answers: List<Answer> = [] }
+pub data History {
+  address_hash: [u8; 32],  // stands for the service's address, which may have a key in it
+  answers: List<Answer> = [],
+  requests: List<Moment> = [],  // the time that each one counts from
+  wait: Duration = 0s,          // what the service asked for after the last of them
+}
+
 pub History is Bytes { is_saved = true }
 
 // `replaces` has the patterns of the answers that are now gone for good. No two answers have the
 // same pattern, since one is only asked again when it's too old, and then it's replaced.
-pub type Event = | answered(Answer, replaces: List<List<u8>>)
+pub type Event =
+  | sending(by: Moment)
+  | lasted(until: Moment, wait: Duration)  // gives the last request a new time
+  | answered(Answer, replaces: List<List<u8>>)
 
 pub Event is Bytes { is_saved = true }
 
 pub fn History.apply(edit self, take event: Event) {
   match take event {
+    // A request is only sent once the wait is over.
+    :sending(by) => {
+      @requests.push(by)
+      @wait = 0s
+    }
+    :lasted(until, wait) => {
+      _ = @requests.pop()
+      @requests.push(until)
+      @wait = wait
+    }
     :answered(answer, replaces) => {
       if not replaces.is_empty() { @answers.retain(each => not replaces.has(each.asked)) }
       @answers.push(answer)
@@ -33,13 +51,26 @@ pub fn AgeLimit.allows(self, answer: Answer) -> Bool {
 }
 
 // What a run starts from. The default is for one that has no file.
-pub data Earlier { cache: Cache = Cache.new() }
+pub data Earlier {
+  cache: Cache = Cache.new(),
+  ends: List<MonotonicTime> = [],  // when each request ended, in order
+  paused_until: MonotonicTime = MonotonicTime.distant_past(),
+}
 
-pub fn History.recall(self, limit: AgeLimit) -> Earlier {
+// `now` is by this run's monotonic clock, and is no earlier than `limit.opened`.
+pub fn History.recall(self, limit: AgeLimit, now: MonotonicTime) -> Earlier {
   var cache = Cache.new()
   for answer in @answers {
     if limit.allows(answer) { cache.store(answer.asked, answer.words) }
   }
 
-  Earlier { cache }
+  // Whatever the clock said then, each request had ended before the next, and the last before now.
+  var ends = List<MonotonicTime>(), end = now
+  for at in reverse @requests {
+    end = min(end, now - (limit.opened - at))
+    ends.push(end)
+  }
+
+  ends.reverse()
+  Earlier { cache, ends, paused_until: (ends.last() else now) + @wait }
 }

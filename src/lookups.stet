@@ -44,14 +44,16 @@ pub fn gather(
   edit file: CacheFile?,
 ) -> Gathered {
   proved require every wanted in patterns { is_pattern(wanted) }
+  proved require earlier.ends.is_sorted()
   claim web.Http.send.calls.size <= limits.budget
 
   // As each request starts, fewer than the limit have ended in the last period, and every wait that
-  // the service asked for is over.
+  // the service asked for is over. That includes earlier runs' requests and waits.
   claim never uses Service.ask except [exchange]
   claim before exchange(_, _) {
     last read_clock() returned now
-      and count_recent(ends_so_far(), now, limits.rate) < limits.rate.n
+      and count_recent(earlier.ends + ends_so_far(), now, limits.rate) < limits.rate.n
+      and now >= earlier.paused_until
       and every exchange(_, _) returned past { now >= past.end + past.reply.wait() }
   }
 
@@ -85,8 +87,8 @@ pub fn gather(
   claim if succeeds { result.requests == Service.ask.calls.size }
 
   var cache = copy earlier.cache, waiting = patterns.filter(wanted => not cache.knows(wanted))
-  var requests: Size = 0, setbacks = Setbacks {}
-  var pace = Pace.new(limits.rate)
+  var requests: Size = 0, pace = Pace.resume(limits.rate, earlier.ends, earlier.paused_until)
+  var setbacks = Setbacks { delay: (earlier.paused_until - read_clock()).round_up(1s) }
   while not waiting.is_empty() {
     invariant every wanted in waiting { patterns.has(wanted) and not cache.knows(wanted) }
     invariant every wanted in patterns { waiting.has(wanted) or cache.knows(wanted) }
@@ -96,7 +98,7 @@ pub fn gather(
       }
     }
 
-    invariant pace.limit == limits.rate and pace.ends == ends_so_far()
+    invariant pace.limit == limits.rate and pace.ends == earlier.ends + ends_so_far()
     invariant every exchange(_, _) returned past {
       pace.paused_until >= past.end + past.reply.wait()
     }
@@ -107,10 +109,11 @@ pub fn gather(
     pace.wait_for_turn()
     wanted = plan.next_lookup(waiting, limits.budget - requests)
     requests += 1
+    if edit file is some(saved) { saved.save_request() }
     Exchange { reply, end } = exchange(dictionary, wanted)
+    if edit file is some(saved) { saved.save_reply(wanted, reply) }
     match reply {
       :words(words, wait) => {
-        if edit file is some(saved) { saved.save_answer(wanted, words) }
         cache.store(wanted, words)
         waiting.retain(other => not fits(wanted, other))
         setbacks = Setbacks { delay: wait else 0s }

@@ -15,10 +15,10 @@ pub type Pace {
 }
   claim @window.is_well_formed(@limit) and @window.last_seen_micros() <= micros_of(@paused_until)
 
-  // The window never forgets a request too soon.
+  // The window never forgets a request too soon, unless it's full without it.
   claim every now: MonotonicTime {
     if now >= @paused_until {
-      count_recent(@ends, now, @limit) <= @window.used_at(@limit, micros_of(now))
+      min(count_recent(@ends, now, @limit), @limit.n) <= @window.used_at(@limit, micros_of(now))
     }
   }
 
@@ -33,6 +33,17 @@ pub fn read_clock() -> MonotonicTime { Clock.monotonic() }
 pub fn Pace.new(limit: WindowLimit) -> Pace {
   paused_until = MonotonicTime.distant_past()
   Pace { limit, ends: proof_only([]), paused_until, window: Window.new() }
+}
+
+// Carries on from earlier runs. Their limits may have been higher, so their requests may not all
+// fit in the window, but only the latest can hold up the next.
+pub fn Pace.resume(limit: WindowLimit, ends: [MonotonicTime], paused_until: MonotonicTime) -> Pace {
+  proved require ends.is_sorted()
+  claim result.limit == limit and result.ends == ends and result.paused_until >= paused_until
+
+  var pace = Pace.new(limit)
+  for end in ends.last_items(limit.n) { pace.count_request(end, pause: 0s) }
+  Pace { ..pace, ends: proof_only(ends), paused_until: max(pace.paused_until, paused_until) }
 }
 
 pub fn Pace.wait_for_turn(self) {

@@ -28,3 +28,11 @@ test "a pause that's too long to count doesn't wrap round to none" {
   pace.count_request(read_clock(), pause: forever)
   expect pace.paused_until > read_clock() + 8784h
 }
+
+test "of earlier runs' requests, only as many as the limit hold up the next" {
+  (n, seconds) = each((1, 59), (3, 57), (50, 10), (200, 0))
+  start = read_clock()
+  ends = List.filled_by(1000, i => start - 1s * (1000 - i))
+  Pace.resume(WindowLimit { n, per: 1m }, ends, paused_until: start).wait_for_turn()
+  expect (read_clock() - start).seconds() == seconds
+}
