@@ -70,6 +70,11 @@ pub fn CacheFile.save_reply(edit self, asked: [u8], reply: Reply) {
   @too_old.retain(other => not fits(asked, other))
 }
 
+// Frees the space of answers that were replaced, which nothing reads any more.
+pub fn CacheFile.tidy(take self) {
+  if @history.has_replaced { (take @journal).rewrite(bytes.encode(@history)) }
+}
+
 fn CacheFile.save(edit self, take event: Event) {
   @add_record(bytes.encode(event))
   @history.apply(event)

@@ -4,7 +4,7 @@ import server/scenarios {
   CommandResult, FakeResponse, PeerRequest, Peers, becomes_true, main_host, move_clock,
   peer_address, read_file_bytes, run_command, set_disk_fault, start_command, wait, write_file,
 }
-import ./helpers { is_match, words }
+import ./helpers { is_match, three_letter_words, words }
 import ./main
 
 with scenarios
@@ -397,5 +397,38 @@ test "a request that can't be saved isn't sent" {
     set_disk_fault(:full)
     run = crossfill("CA.")
     expect run.exit_code == 5 and run.stdout == "" and Peers.asked.is_empty()
+  })
+}
+
+test "answers that were replaced take up no room, and the wait and the count outlast them" {
+  Peers.entries = three_letter_words(500)
+  Peers.script = [FakeResponse {}, asking_to_wait(200, 90)]
+  with_tool(() => {
+    _ = crossfill("...")
+    size = (read_file_bytes("saved") else panic("nothing was saved")).size
+    Peers.entries[0] = copy "ZZZ".bytes
+    _ = crossfill("...", "--budget 1 --max-age 0s")
+    expect read_file_bytes("saved") is some(saved)
+      and saved.size < size + 100
+      and not saved.contains("AAS")
+
+    expect fill_of("ZZ.#AB.") == "ZZZ#ABS" and Peers.asked.size == 2
+    _ = crossfill("..", "--budget 1")
+    expect last_gap().seconds() == 90
+    _ = crossfill("....", "--budget 1 --rate 3 --per 1h")
+    expect (Peers.times[3] - Peers.times[0]).seconds() == 3600
+  })
+}
+
+test "a run that has no room to tidy the file still gives its fill" {
+  Peers.entries = three_letter_words(500)
+  with_tool(() => {
+    _ = crossfill("...#..")
+    Peers.entries = words("at")
+    main_host().edit_disk(disk => disk.free_bytes = 500)
+    run = crossfill("..", "--budget 1 --max-age 0s")
+    expect run.exit_code == 0 and run.stdout.starts_with("AT\n")
+    expect run.stderr.starts_with(`crossfill: can't tidy the cache "saved": `)
+    expect fill_of("...#..", "--budget 0") == "AAS#AT"
   })
 }

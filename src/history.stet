@@ -9,9 +9,13 @@ pub data History {
   answers: List<Answer> = [],
   requests: List<Moment> = [],  // the time that each one counts from
   wait: Duration = 0s,          // what the service asked for after the last of them
+  has_replaced: Bool = false,   // whether an event has replaced an answer
 }
 
-pub History is Bytes { is_saved = true }
+pub History is Bytes {
+  is_saved = true
+  skip has_replaced
+}
 
 // `replaces` has the patterns of the answers that are now gone for good. No two answers have the
 // same pattern, since one is only asked again when it's too old, and then it's replaced.
@@ -35,7 +39,11 @@ pub fn History.apply(edit self, take event: Event) {
       @wait = wait
     }
     :answered(answer, replaces) => {
-      if not replaces.is_empty() { @answers.retain(each => not replaces.has(each.asked)) }
+      if not replaces.is_empty() {
+        @answers.retain(each => not replaces.has(each.asked))
+        @has_replaced = true
+      }
+
       @answers.push(answer)
     }
   }

@@ -35,6 +35,9 @@ pub fn open(path: Path) -> (Journal, List<List<u8>>) {
   if file.stat().kind is not :file { fail file.error(:not_file) }
   file.lock(wait: 0s) catch io.Error { reason: :busy, .. } { fail Problem.in_use }
 
+  // The run that had the lock may just have rewritten the file, and then this is the old one.
+  if io.stat(path) is not some(named) or not named.is_same_file(file.stat()) { fail Problem.in_use }
+
   // A large file of another kind isn't worth reading.
   if file.read_exact(0, first_write.size + 1) is some(start) and not start.starts_with(signature) {
     fail Problem.not_a_cache
@@ -105,6 +108,13 @@ pub fn Journal.add(edit self, record: [u8]) {
   @file.sync()
   @place = Place { previous_mark_at: mark_at, mark_at: mark_at + frame.size, checksum }
   @size = @place.mark_at + 1
+}
+
+// Replaces all the records with one, or else changes nothing. The lock stays with the old file, so
+// this has to be a run's last use of it.
+pub fn Journal.rewrite(take self, record: [u8]) {
+  @check_unchanged()
+  io.save(@path, concat([signature, [more], framed(record, crc.crc32(0, record))]))
 }
 
 // The lock doesn't stop anyone from removing the file or writing over it, and a record that was

@@ -120,3 +120,11 @@ test "a record isn't added to a file that has been removed, replaced or emptied"
 
   expect journal.add("two") fails io.Error { reason: :missing | :changed, .. }
 }
+
+test "a file that's been rewritten has one record, and can be added to" {
+  add_all("one two")
+  (journal, _) = open("cache")
+  journal.rewrite("both")
+  add_all("three")
+  expect records() == words("both three")
+}

@@ -131,6 +131,11 @@ fn run(options: Options) -> Exit {
     }
   }
 
+  // All is saved by now, so this may fail without spoiling the run.
+  if take file is some(saved) {
+    saved.tidy() catch e { say("can't tidy the cache {e}") }
+  }
+
   if attempt.stop is :service_failed(why) { say("the dictionary service failed: {why}") }
   say("used {attempt.requests} of {options.budget.with_noun("request", "requests")}")
   io.write_stdout(report.of(puzzle, attempt)) catch e {
