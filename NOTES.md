@@ -4,6 +4,9 @@
 - **How old is an answer that's dated in the future?** That happens once the clock has been set back,
   and its real age can't be known. It's used if it's no further ahead than `--max-age`, so a small
   correction costs nothing. Otherwise it counts as too old, and is paid for again.
+- **Should a request that a kill cut off count from later than when it was sent?** It counts from
+  then, as the ticket says. But if the network held it up, the service sees it closer to the next
+  run's first request than `--per`. Counting it from the next run's start would cost a longer wait.
 
 ## Rules that must always hold
 1. Every across and down entry in my fill is a word that the service confirmed, even one that I

@@ -1,10 +1,11 @@
 // These tests run the real main several times on one cache file, against a fake service.
 import json
+import tasks
 import server/scenarios {
   CommandResult, FakeResponse, PeerRequest, Peers, becomes_true, main_host, move_clock,
   peer_address, read_file_bytes, run_command, set_disk_fault, start_command, wait, write_file,
 }
-import ./helpers { is_match, three_letter_words, words }
+import ./helpers { Letter, is_match, three_letter_words, words }
 import ./main
 
 with scenarios
@@ -14,14 +15,14 @@ shared type Dictionary {
   // Each of these is used for one request, before it goes back to answering at once.
   script: List<FakeResponse> = [],
   asked: List<Text> = [],
-  times: List<Moment> = [],
+  times: List<MonotonicTime> = [],
 }
 
 Dictionary is Peers {
   fn respond(edit self, request: PeerRequest) -> FakeResponse {
     wanted = request.query.get("pattern") else panic("a request has no pattern")
     @asked.push(wanted)
-    @times.push(request.at)
+    @times.push(Clock.monotonic())
     found =
       @entries.filter(word => is_match(wanted, word.upper_ascii())).map(word => word.utf8_lossy())
     response = if @script.is_empty() { FakeResponse {} } else { @script.remove(0) }
@@ -298,7 +299,7 @@ test "a run keeps to an earlier run's wait, unless it needs no request" {
     expect fill_of("CA.") == "CAB" and fill_of(".OT", "--budget 1") == "exit 3"
     expect crossfill("CA.").stderr == "crossfill: used 0 of 10 requests\n"
     expect crossfill(".OT", "--budget 0").stderr == "crossfill: used 0 of 0 requests\n"
-    expect Clock.now() - Peers.times[1] < 500ms
+    expect Clock.monotonic() - Peers.times[1] < 500ms
 
     run = crossfill(".OT")
     expect run.stdout.starts_with("COT\n") and 4s <= last_gap() < 5s
@@ -430,5 +431,120 @@ test "a run that has no room to tidy the file still gives its fill" {
     expect run.exit_code == 0 and run.stdout.starts_with("AT\n")
     expect run.stderr.starts_with(`crossfill: can't tidy the cache "saved": `)
     expect fill_of("...#..", "--budget 0") == "AAS#AT"
+  })
+}
+
+// One run in a story. Its sketch is a single slot, and the service may have changed its words.
+type Turn { slot: [Letter?; 2], entries: List<[Letter; 2]>, max_age: MaxAge, can_pay: Bool }
+
+// Runs are a minute apart, so no answer is ever close to one of these ages.
+table MaxAge | limit: Duration {
+  nothing    | 0s
+  one_run    | 90s
+  two_runs   | 150s
+  all_runs   | 24h
+}
+
+type Turns = List<Turn> where it.size <= 12
+
+// An answer in a slow model of the file, which is from the ticket's words.
+type Bought { wanted: Text, listed: List<Text>, at: Moment }
+
+fn covers(broad: Str, narrow: Str) -> Bool { is_match(broad, narrow.bytes) }
+
+test "over many runs, it pays for and uses just the answers that the model does" (turns: Turns) {
+  with_tool(() => {
+    var model = List<Bought>()
+    for turn in turns {
+      wait(1m)
+      (start, requests) = (Clock.now(), Peers.asked.size)
+      slot = turn.slot.map(square => square?.text else ".").join("")
+      entries = turn.entries.map(entry => entry.map(letter => letter.text).join(""))
+      Peers.entries = words(entries.join(" "))
+
+      var usable = model.filter(answer => start - answer.at <= turn.max_age.limit)
+      pays = turn.can_pay and not usable.any(answer => covers(answer.wanted, slot))
+      if pays {
+        model.retain(answer => usable.has(answer) or not covers(slot, answer.wanted))
+        bought = Bought {
+          wanted: slot,
+          listed: entries.filter(word => covers(slot, word)),
+          at: start,
+        }
+
+        model.push(bought)
+        usable.push(bought)
+      }
+
+      fill =
+        fill_of(slot, "--budget {if turn.can_pay { 1 } else { 0 }} --max-age {turn.max_age.limit}")
+      expect Peers.asked[requests..] == if pays { [slot] } else { [] }
+      fitting = usable.flat_map(answer => answer.listed.filter(word => covers(slot, word)))
+      if not usable.any(answer => covers(answer.wanted, slot)) {
+        expect fill == "exit 3"
+      } else if fitting.is_empty() {
+        expect fill == "exit 1"
+      } else {
+        expect fitting.has(fill)
+      }
+    }
+  })
+}
+
+fn expect_requests_apart(gap: Duration) {
+  for i in 1..Peers.times.size { expect Peers.times[i] - Peers.times[i - 1] >= gap }
+}
+
+test "whatever fails, the file stays usable, and only the answer that was arriving is lost" {
+  Peers.entries = words("at cat cats")
+  has_old_answer = each(false, true)
+  options = "--budget 10 --per 1m --max-age 1h"
+  with_tool(() => {
+    if has_old_answer {
+      _ = crossfill("...")
+      wait(2h)
+    }
+
+    start = Peers.asked.size
+    run = simulate(() => crossfill("..#...#....", options))
+    expect run.stdout.is_empty()
+      or run.stdout.starts_with("AT#CAT#CATS\n")
+      or run.stdout.starts_with("Gave up")
+    asked = copy Peers.asked[start..]
+
+    expect fill_of("..#...#....", options) == "AT#CAT#CATS"
+    for again in Peers.asked[start + asked.size..] {
+      expect not asked.has(again) or (again == asked.last() and run.exit_code != 0)
+    }
+  })
+}
+
+// A request that's cut off counts from when it was sent, and the next run can't know if the network
+// then held it up. Nor can it tell a date that jumped ahead from time that passed.
+test "however a run ends, the next keeps to the rate" {
+  options = "--budget 10 --per 1m"
+  with_tool(() => {
+    _ = simulate(
+      except: [:slow, :late_request, :clock_jump],
+      () => crossfill("..#...#....", options),
+    )
+    expect crossfill("..#...#....#.....", options).exit_code == 1
+    expect_requests_apart(1m)
+  })
+}
+
+test "runs that start at once take the file in turn or are refused, and keep to the rate" {
+  sketches = ["CA.", "D..", "CA."]
+  options = "--budget 1 --per 1m --max-age 1h"
+  with_tool(() => {
+    _ = crossfill("CA.")
+    wait(2h)
+    runs = simulate(only: [], () => tasks.map_index(3, i => crossfill(sketches[i], options)))
+    expect runs.all(run => run.exit_code == 0 or run == refusal(`"saved": another run is using it`))
+    expect runs.any(run => run.exit_code == 0)
+
+    expect fill_of("CA.", options) == "CAB" and fill_of("D..", options) == "DOG"
+    expect Peers.asked.size == 3
+    expect_requests_apart(1m)
   })
 }
