@@ -9,13 +9,17 @@ import urllib.parse
 
 
 def make_server(words, port):
-    """Returns a server whose `asked` lists the patterns that it has been sent."""
+    """Returns a server whose `asked` lists the patterns that it has been sent.
+
+    It calls its `before_answer` for each, which a test can replace.
+    """
 
     class Handler(http.server.BaseHTTPRequestHandler):
         def do_GET(self):
             query = urllib.parse.parse_qs(urllib.parse.urlsplit(self.path).query)
             [pattern] = query["pattern"]
             self.server.asked.append(pattern)
+            self.server.before_answer()
             fits = re.compile(pattern, re.IGNORECASE).fullmatch
             body = json.dumps({"words": list(filter(fits, words))}).encode()
             self.send_response(200)
@@ -26,8 +30,9 @@ def make_server(words, port):
         def log_message(self, *_):
             pass
 
-    server = http.server.HTTPServer(("127.0.0.1", port), Handler)
+    server = http.server.ThreadingHTTPServer(("127.0.0.1", port), Handler)
     server.asked = []
+    server.before_answer = lambda: None
     return server
 
 
