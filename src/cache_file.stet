@@ -8,16 +8,28 @@ import ./pace { read_clock }
 import ./pattern { fits, is_word }
 import ./service { Reply }
 
-// `unusable` leaves the file as it was.
-pub type Error = unusable(why: Text) | not_saved(why: Text)
+// Each `why` names the file. One that's unusable has been left as it was.
+pub data Unusable { why: Text }
+pub data NotSaved { why: Text }
 
-pub type CacheFile { journal: Journal, history: History, limit: AgeLimit, too_old: List<List<u8>> }
+pub type CacheFile {
+  journal: Journal,
+  pub readonly history: History,
+  pub readonly limit: AgeLimit,
+  too_old: List<List<u8>>,
+}
 
 pub fn open(path: Path, address: Str, max_age: Duration, run_start: Moment) -> CacheFile {
+  claim if succeeds {
+    result.history.address_hash == sha256.sha256(address)
+      and result.limit.max_age == max_age
+      and result.limit.run_start == run_start
+  }
+
   (opened, records) = journal.open(path) catch e {
     match e {
       journal.Problem(problem) => fail unusable(path, problem.message)
-      io.Error(reason) => fail Error.unusable("{reason}")
+      io.Error(reason) => fail Unusable { why: "{reason}" }
     }
   }
 
@@ -35,7 +47,7 @@ pub fn open(path: Path, address: Str, max_age: Duration, run_start: Moment) -> C
   file
 }
 
-fn unusable(path: Path, why: Str) -> Error { :unusable("\"{path}\": {why}") }
+fn unusable(path: Path, why: Str) -> Unusable { Unusable { why: "\"{path}\": {why}" } }
 
 fn replay(records: [List<u8>], address_hash: [u8; 32]) -> History? {
   first = records.first() else return History { address_hash }
@@ -81,5 +93,5 @@ fn CacheFile.save(edit self, take event: Event) {
 }
 
 fn CacheFile.add_record(edit self, record: [u8]) {
-  @journal.add(record) catch e { fail Error.not_saved("{e}") }
+  @journal.add(record) catch e { fail NotSaved { why: "{e}" } }
 }

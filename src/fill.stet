@@ -27,7 +27,7 @@ pub fn attempt(
   edit file: CacheFile?,
 ) -> Attempt {
   proved require earlier.ends.is_sorted()
-  claim web.Http.send.calls.size <= limits.budget
+  claim web.Http.send.calls.size <= limits.budget and lookups.gather.calls.size <= 1
 
   // Every entry is a word that the service sent, and the sketch's own squares haven't changed.
   claim if succeeds and result.outcome is :filled(letters) {

@@ -1,6 +1,7 @@
 // What the runs that share a cache file have learned, and what a new run can use of it.
 import bytes { Bytes }
 import ./cache { Cache }
+import ./pattern { agrees, is_word }
 
 pub data Answer { asked: List<u8>, words: List<List<u8>>, arrived: Moment }
 
@@ -54,6 +55,11 @@ pub fn History.apply(edit self, take event: Event) {
 pub data AgeLimit { max_age: Duration, run_start: Moment, opened: Moment }
 
 pub fn AgeLimit.allows(self, answer: Answer) -> Bool {
+  claim if result { @max_age > 0s and @run_start - answer.arrived <= @max_age }
+  claim if @max_age > 0s and answer.arrived <= @opened {
+    result == (@run_start - answer.arrived <= @max_age)
+  }
+
   // An answer that's dated in the future mustn't stay young until the clock catches up with it.
   @max_age > 0s and @run_start - answer.arrived <= @max_age and answer.arrived - @opened <= @max_age
 }
@@ -67,18 +73,62 @@ pub data Earlier {
 
 // `now` is by this run's monotonic clock, and is no earlier than `limit.opened`.
 pub fn History.recall(self, limit: AgeLimit, now: MonotonicTime) -> Earlier {
+  claim is_cache_of(result.cache, @answers, limit)
+  claim result.ends.is_sorted() and result.ends.size == @requests.size
+
+  // Unless the clock has been set back, each request and the wait keep their place in time.
+  claim if @requests.is_sorted() and every at in @requests { at <= limit.opened } {
+    (every i in 0..@requests.size { result.ends[i] == now - (limit.opened - @requests[i]) })
+      and if @requests.last() is some(at) {
+        result.paused_until == now - (limit.opened - at) + @wait
+      }
+  }
+
+  ends = in_order(@requests.map(at => min(now, now - (limit.opened - at))))
+  Earlier { cache: cache_of(@answers, limit), ends, paused_until: (ends.last() else now) + @wait }
+}
+
+// Whatever the clock said at the time, each request had ended before the next one did.
+fn in_order(times: [MonotonicTime]) -> List<MonotonicTime> {
+  claim result.is_sorted() and result.size == times.size
+  claim if times.is_sorted() { result == times }
+
+  var ends = copy times
+  for i in reverse 1..ends.size {
+    invariant ends.size == times.size and every j in i..ends.size { ends[j - 1] <= ends[j] }
+    invariant if times.is_sorted() { ends == times }
+
+    ends[i - 1] = min(ends[i - 1], ends[i])
+  }
+
+  ends
+}
+
+// Whether the cache has all of the answers that are young enough, and nothing else.
+pub spec fn is_cache_of(cache: Cache, answers: [Answer], limit: AgeLimit) -> Bool {
+  (every wanted: List<u8> {
+    cache.knows(wanted)
+      == any answer in answers { limit.allows(answer) and agrees(answer.asked, wanted) }
+  })
+    and every word: List<u8> {
+      cache.confirms(word) == any answer in answers {
+        limit.allows(answer)
+          and answer.words.has(word)
+          and agrees(answer.asked, word)
+          and is_word(word)
+      }
+    }
+}
+
+fn cache_of(answers: [Answer], limit: AgeLimit) -> Cache {
+  claim is_cache_of(result, answers, limit)
+
   var cache = Cache.new()
-  for answer in @answers {
+  for done, answer in answers {
+    invariant is_cache_of(cache, answers[..done], limit)
+
     if limit.allows(answer) { cache.store(answer.asked, answer.words) }
   }
 
-  // Whatever the clock said then, each request had ended before the next, and the last before now.
-  var ends = List<MonotonicTime>(), end = now
-  for at in reverse @requests {
-    end = min(end, now - (limit.opened - at))
-    ends.push(end)
-  }
-
-  ends.reverse()
-  Earlier { cache, ends, paused_until: (ends.last() else now) + @wait }
+  cache
 }

@@ -50,16 +50,21 @@ pub fn gather(
   // As each request starts, fewer than the limit have ended in the last period, and every wait that
   // the service asked for is over. That includes earlier runs' requests and waits.
   claim never uses Service.ask except [exchange]
-  claim before exchange(_, _) {
+  claim before exchange(_, _, _) {
     last read_clock() returned now
       and count_recent(earlier.ends + ends_so_far(), now, limits.rate) < limits.rate.n
       and now >= earlier.paused_until
-      and every exchange(_, _) returned past { now >= past.end + past.reply.wait() }
+      and every exchange(_, _, _) returned past { now >= past.end + past.reply.wait() }
   }
 
+  // A save that fails is the end of the lookups.
+  claim before exchange(_, _, _) { exchange never failed }
+  claim if succeeds { exchange never failed }
+  claim before exchange(_, _, saving_to) { (saving_to is none) == (old file is none) }
+
   // A refusal that won't pass is the last request.
-  claim before exchange(_, _) {
-    every exchange(_, _) returned past { past.reply is not :refused(_, _) }
+  claim before exchange(_, _, _) {
+    every exchange(_, _, _) returned past { past.reply is not :refused(_, _) }
   }
 
   // Nothing is asked that an earlier answer covers.
@@ -92,14 +97,16 @@ pub fn gather(
   while not waiting.is_empty() {
     invariant every wanted in waiting { patterns.has(wanted) and not cache.knows(wanted) }
     invariant every wanted in patterns { waiting.has(wanted) or cache.knows(wanted) }
-    invariant every Service.ask(_, asked) returned reply {
-      if reply is :words(_, _) {
-        every other in waiting { not agrees(asked, other) }
-      }
+    invariant every wanted: List<u8> { cache.knows(wanted) == was_answered(earlier, wanted) }
+    invariant every word: List<u8> {
+      cache.confirms(word) == (was_sent(earlier, word) and is_word(word))
     }
 
+    invariant requests == Service.ask.calls.size
+      and web.Http.send.calls.size <= requests <= limits.budget
+    invariant pace.paused_until >= earlier.paused_until and (file is none) == (old file is none)
     invariant pace.limit == limits.rate and pace.ends == earlier.ends + ends_so_far()
-    invariant every exchange(_, _) returned past {
+    invariant every exchange(_, _, _) returned past {
       pace.paused_until >= past.end + past.reply.wait()
     }
 
@@ -109,9 +116,7 @@ pub fn gather(
     pace.wait_for_turn()
     wanted = plan.next_lookup(waiting, limits.budget - requests)
     requests += 1
-    if edit file is some(saved) { saved.save_request() }
-    Exchange { reply, end } = exchange(dictionary, wanted)
-    if edit file is some(saved) { saved.save_reply(wanted, reply) }
+    Exchange { reply, end } = exchange(dictionary, wanted, edit file)
     match reply {
       :words(words, wait) => {
         cache.store(wanted, words)
@@ -138,15 +143,27 @@ pub fn gather(
 // A reply, and a time by which it had arrived.
 type Exchange { reply: Reply, end: MonotonicTime }
 
-fn exchange(dictionary: Service, wanted: [u8]) -> Exchange {
+fn exchange(dictionary: Service, wanted: [u8], edit file: CacheFile?) -> Exchange {
   proved require is_pattern(wanted)
-  claim Service.ask.calls.size <= 1
-  claim after Service.ask(_, _) returned reply {
-    reply == result.reply and last read_clock() returned end and end == result.end
+  claim Service.ask.calls.size <= 1 and web.Http.send.calls.size <= 1
+  claim (file is none) == (old file is none)
+  claim if succeeds {
+    Service.ask(_, wanted) returned result.reply and last read_clock() returned result.end
   }
 
+  claim after Service.ask(_, _) returned _ { read_clock called }
+
+  // With a file, the request is saved before it's sent, and the reply before it's used.
+  claim before Service.ask(_, _) { old file is none or CacheFile.save_request returned _ }
+  claim if succeeds and old file is not none {
+    CacheFile.save_reply(_, wanted, result.reply) returned _
+  }
+
+  if edit file is some(saved) { saved.save_request() }
   reply = dictionary.ask(wanted)
-  Exchange { reply, end: read_clock() }
+  end = read_clock()
+  if edit file is some(saved) { saved.save_reply(wanted, reply) }
+  Exchange { reply, end }
 }
 
 spec fn ends_so_far() -> List<MonotonicTime> {

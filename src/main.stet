@@ -7,10 +7,10 @@ import io
 import rate_limit
 import system
 import web
-import ./cache_file { CacheFile }
+import ./cache_file { CacheFile, NotSaved, Unusable }
 import ./fill { Attempt }
 import ./grid
-import ./history { Earlier }
+import ./history { Earlier, is_cache_of }
 import ./lookups { Limits }
 import ./report
 import ./service
@@ -81,19 +81,34 @@ fn read_grid(file: cli.File?) -> grid.Grid {
   }
 }
 
-fn cache_failure(error: cache_file.Error) -> Failure {
-  match error {
-    :unusable(why) => Failure { exit: :bad_input, message: "can't use the cache {why}" }
-    :not_saved(why) => Failure { exit: :output_lost, message: "can't save to the cache {why}" }
-  }
+fn save_failure(error: NotSaved) -> Failure {
+  Failure { exit: :output_lost, message: "can't save to the cache {error.why}" }
 }
 
 fn run(options: Options) -> Exit {
-  claim web.Http.send.calls.size <= options.budget
+  claim web.Http.send.calls.size <= options.budget and lookups.gather.calls.size <= 1
   claim before lookups.gather(_, _, limits, _, _) {
     limits.budget == options.budget
       and limits.rate.n == options.rate
       and limits.rate.per == options.per
+  }
+
+  // With --cache, the lookups start from that file's answers that are young enough, and save to it.
+  // Without, they start from nothing.
+  claim before cache_file.open(_, address, max_age, _) {
+    max_age == (options.max_age else 720h)
+      and any service.from_settings() returned configured { address == configured.address }
+  }
+
+  claim before fill.attempt(_, _, _, recalled, saving_to) {
+    if options.cache is none {
+      identical(recalled, Earlier {}) and saving_to is none
+    } else {
+      saving_to is not none and any cache_file.open(_, _, _, _) returned opened {
+        is_cache_of(recalled.cache, opened.history.answers, opened.limit)
+          and any CacheFile.recall(_) returned all { identical(all, recalled) }
+      }
+    }
   }
 
   // What's filled is the sketch that was read, and all that's printed is the report of that
@@ -107,6 +122,27 @@ fn run(options: Options) -> Exit {
     any fill.attempt(puzzle, _, _, _, _) returned attempt { text == report.of(puzzle, attempt) }
   }
 
+  // These are the ways that it can end, for main's claims about the exit code.
+  claim if succeeds {
+    fill.attempt returned _ and io.write_stdout returned _ and io.write_stdout never failed
+  }
+
+  claim if fails {
+    fails Failure { exit: :bad_input | :service_failed | :output_lost, .. }
+  }
+
+  claim every fill.attempt(_, _, _, _, _) returned attempt {
+    if io.write_stdout failed _ {
+      fails Failure { exit: :output_lost, .. }
+    } else {
+      succeeds and result == exit_for(attempt)
+    }
+  }
+
+  claim if fill.attempt failed NotSaved { .. } {
+    io.write_stdout never called and fails Failure { exit: :output_lost, .. }
+  }
+
   start = Clock.now()
   dictionary = service.from_settings() catch e { fail Failure { exit: :bad_input, message: "{e}" } }
   puzzle = read_grid(options.sketch)
@@ -114,7 +150,10 @@ fn run(options: Options) -> Exit {
   if options.cache is some(name) {
     max_age = options.max_age else default_max_age
     file = cache_file.open(name.path(), dictionary.address, max_age, start) catch e {
-      fail cache_failure(e)
+      fail match e {
+        Unusable(error) => Failure { exit: :bad_input, message: "can't use the cache {error.why}" }
+        NotSaved(error) => save_failure(error)
+      }
     }
   }
 
@@ -123,7 +162,7 @@ fn run(options: Options) -> Exit {
   limits = Limits { budget: options.budget, rate }
   attempt = fill.attempt(puzzle, dictionary, limits, earlier, edit file) catch e {
     fail match e {
-      cache_file.Error(error) => cache_failure(error)
+      NotSaved(error) => save_failure(error)
       NoAnswer(why) => Failure {
         exit: :service_failed,
         message: "the lookups were interrupted: {why}",
@@ -161,6 +200,9 @@ fn main() -> u8 {
         and (result == 4) == (attempt.stop is :service_failed(_))
     }
   }
+
+  // A save that fails ends the run with 5, and no report.
+  claim if fill.attempt failed NotSaved { .. } { result == 5 and io.write_stdout never called }
 
   // Apart from --help, there's no other way to exit with 0 or 1.
   claim if result == 0 or result == 1 {

@@ -42,8 +42,43 @@ pub fn Pace.resume(limit: WindowLimit, ends: [MonotonicTime], paused_until: Mono
   claim result.limit == limit and result.ends == ends and result.paused_until >= paused_until
 
   var pace = Pace.new(limit)
-  for end in ends.last_items(limit.n) { pace.count_request(end, pause: 0s) }
+  latest = ends.last_items(limit.n)
+  for done, end in latest {
+    invariant pace.limit == limit and pace.ends == latest[..done]
+
+    pace.count_request(end, pause: 0s)
+  }
+
+  prove every now: MonotonicTime {
+    min(count_recent(ends, now, limit), limit.n) <= count_recent(latest, now, limit)
+  } by {
+    latest_are_enough(ends, ends.size - latest.size, now, limit)
+  }
+
   Pace { ..pace, ends: proof_only(ends), paused_until: max(pace.paused_until, paused_until) }
+}
+
+// If a request that's left out is still being counted, then so are all of the later ones.
+proof fn latest_are_enough(
+  ends: [MonotonicTime],
+  from: Int,
+  now: MonotonicTime,
+  limit: WindowLimit,
+) {
+  require ends.is_sorted(), 0 <= from <= ends.size
+  claim count_recent(ends[from..], now, limit)
+    == min(count_recent(ends, now, limit), ends.size - from)
+
+  prove ends == ends[..from] + ends[from..]
+  prove count_recent(ends, now, limit)
+    == count_recent(ends[..from], now, limit) + count_recent(ends[from..], now, limit)
+
+  if any end in ends[..from] { now - end < limit.per } {
+    prove every end in ends[from..] { now - end < limit.per }
+    prove count_recent(ends[from..], now, limit) == ends.size - from
+  } else {
+    prove count_recent(ends[..from], now, limit) == 0
+  }
 }
 
 pub fn Pace.wait_for_turn(self) {
