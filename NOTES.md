@@ -63,7 +63,8 @@ With `--cache FILE`:
 - A saved answer counts just as one from this run does, even an empty list. It costs no budget and
   no wait, and lookups are planned for the unanswered slots only.
 - Each answer is saved before the next request or the search starts. A kill loses at most the
-  response that was arriving, with its `Retry-After`.
+  answer that was arriving. A `Retry-After` is saved ahead of the list that it comes with, but a
+  refusal's can't be read until its body has ended, so a kill before then loses it.
 - If a save fails, the run says so, sends nothing more, prints no report and exits with 5. A file
   that opens but has no room is a failed save, even a new one. So is one that's removed or replaced
   during the run.

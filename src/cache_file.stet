@@ -70,10 +70,12 @@ pub fn CacheFile.save_request(edit self) {
   }
 }
 
+pub fn CacheFile.save_wait(edit self, wait: Duration) { @save(:lasted(Clock.now(), wait)) }
+
 pub fn CacheFile.save_reply(edit self, asked: [u8], reply: Reply) {
   // The wait goes first, so that it's kept even if there's no room for the words.
   arrived = Clock.now()
-  @save(:lasted(arrived, reply.wait()))
+  @save_wait(reply.wait())
 
   :words(words, _) = reply else return
   usable = words.filter(word => fits(asked, word) and is_word(word))

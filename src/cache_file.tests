@@ -2,8 +2,9 @@
 import json
 import tasks
 import server/scenarios {
-  CommandResult, FakeResponse, PeerRequest, Peers, becomes_true, main_host, move_clock,
-  peer_address, read_file_bytes, run_command, set_disk_fault, start_command, wait, write_file,
+  Behavior, CommandResult, FakeResponse, PeerRequest, Peers, becomes_true, main_host, move_clock,
+  peer_address, read_file_bytes, run_command, set_disk_fault, set_peer_behavior, start_command,
+  wait, write_file,
 }
 import ./helpers { Letter, is_match, three_letter_words, words }
 import ./main
@@ -330,6 +331,23 @@ test "a run that's killed in a wait leaves the rest of it to the next" {
     }
 
     expect fill_of("CA.") == "CAB" and Peers.asked.size == 2 and 90s <= last_gap() < 91s
+  })
+}
+
+test "a wait is kept even if the run is killed while the answer is still arriving" {
+  with_tool(() => {
+    write_file("sketch", "CA.")
+    set_peer_behavior("dictionary", Behavior {
+      headers: [("retry-after", "90")],
+      send_duration: 20s,
+    })
+
+    run = start_command("sketch --cache saved --budget 1")
+    wait(15s)
+    run.signal(:kill)
+    _ = run.wait_for_exit(1s)
+    set_peer_behavior("dictionary", Behavior {})
+    expect fill_of("CA.") == "CAB" and Peers.asked.size == 2 and last_gap() >= 90s
   })
 }
 

@@ -24,13 +24,15 @@ pub data Gathered { cache: Cache, requests: Size, stop: Stop }
 // Whether the service answered this pattern or a broader one, in this run or an earlier one.
 pub spec fn was_answered(earlier: Earlier, wanted: [u8]) -> Bool {
   earlier.cache.knows(wanted)
-    or any Service.ask(_, asked) returned reply { agrees(asked, wanted) and reply is :words(_, _) }
+    or any Service.ask(_, asked, _) returned reply {
+      agrees(asked, wanted) and reply is :words(_, _)
+    }
 }
 
 // Whether the service listed this word in its answer to a pattern that the word fits.
 pub spec fn was_sent(earlier: Earlier, word: [u8]) -> Bool {
   earlier.cache.confirms(word)
-    or any Service.ask(_, asked) returned reply {
+    or any Service.ask(_, asked, _) returned reply {
       agrees(asked, word) and reply is :words(words, _) and words.has(word)
     }
 }
@@ -68,7 +70,7 @@ pub fn gather(
   }
 
   // Nothing is asked that an earlier answer covers.
-  claim before Service.ask(_, wanted) { not was_answered(earlier, wanted) }
+  claim before Service.ask(_, wanted, _) { not was_answered(earlier, wanted) }
 
   // The cache has no word but the service's, and leaves out none that can go in a grid.
   claim if succeeds {
@@ -148,19 +150,19 @@ fn exchange(dictionary: Service, wanted: [u8], edit file: CacheFile?) -> Exchang
   claim Service.ask.calls.size <= 1 and web.Http.send.calls.size <= 1
   claim (file is none) == (old file is none)
   claim if succeeds {
-    Service.ask(_, wanted) returned result.reply and last read_clock() returned result.end
+    Service.ask(_, wanted, _) returned result.reply and last read_clock() returned result.end
   }
 
-  claim after Service.ask(_, _) returned _ { read_clock called }
+  claim after Service.ask(_, _, _) returned _ { read_clock called }
 
   // With a file, the request is saved before it's sent, and the reply before it's used.
-  claim before Service.ask(_, _) { old file is none or CacheFile.save_request returned _ }
+  claim before Service.ask(_, _, _) { old file is none or CacheFile.save_request returned _ }
   claim if succeeds and old file is not none {
     CacheFile.save_reply(_, wanted, result.reply) returned _
   }
 
   if edit file is some(saved) { saved.save_request() }
-  reply = dictionary.ask(wanted)
+  reply = dictionary.ask(wanted, wait => if edit file is some(saved) { saved.save_wait(wait) })
   end = read_clock()
   if edit file is some(saved) { saved.save_reply(wanted, reply) }
   Exchange { reply, end }

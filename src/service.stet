@@ -31,7 +31,8 @@ pub fn Reply.wait(self) -> Duration {
 
 data WordList is Json { words: List<Text> }
 
-pub fn Service.ask(self, wanted: [u8]) -> Reply {
+// A list may take any time to arrive, so `on_wait` is told of a wait that comes ahead of one.
+pub fn Service.ask<E>(self, wanted: [u8], on_wait: fn(Duration) fails E) -> Reply {
   proved require is_pattern(wanted)
   claim web.Http.send.calls.size <= 1
 
@@ -41,31 +42,34 @@ pub fn Service.ask(self, wanted: [u8]) -> Reply {
   }
 
   // Words only come from the list in a 200, and none of that list is left out.
-  claim if result is :words(words, _) {
+  claim if succeeds and result is :words(words, _) {
     (any web.Client.open returned call { call.response.status == 200 })
       and any read_body returned body { is_listing(body, words) }
   }
 
   // Whatever becomes of its body, a status that won't pass is final, and a refusal that may isn't.
   claim every web.Client.open failed sent {
-    if sent.status() is some(status) and status != 200 {
-      if status is 408 | 429 | 500..=599 {
-        sent is not :response(_) or result is :busy(_) | :down(_, _)
-      } else {
-        result is :refused(_, _)
+    succeeds
+      and if sent.status() is some(status) and status != 200 {
+        if status is 408 | 429 | 500..=599 {
+          sent is not :response(_) or result is :busy(_) | :down(_, _)
+        } else {
+          result is :refused(_, _)
+        }
       }
-    }
   }
 
   claim every web.Client.open returned call {
-    if 200 < call.response.status < 300 { result is :refused(_, _) }
+    if 200 < call.response.status < 300 { succeeds and result is :refused(_, _) }
   }
 
   // Whatever the status, and whatever becomes of the body, a Retry-After is passed on.
-  claim every web.Client.open returned call { result.wait() == (asked_wait(call.response) else 0s) }
+  claim every web.Client.open returned call {
+    fails or result.wait() == (asked_wait(call.response) else 0s)
+  }
 
   claim every web.Client.open failed sent {
-    if sent is :response(response) { result.wait() == (asked_wait(response) else 0s) }
+    if sent is :response(response) { succeeds and result.wait() == (asked_wait(response) else 0s) }
   }
 
   // Every request has to be counted against the budget, so the client mustn't make any of its own.
@@ -82,6 +86,7 @@ pub fn Service.ask(self, wanted: [u8]) -> Reply {
 
   wait = asked_wait(call.response)
   if call.response.status != 200 { return read_refusal(call.response.status, wait) }
+  if wait is some(asked) { on_wait(asked) }
   body = read_body(edit call) catch failure { return read_failure(failure, wait) }
   read_words(body, wait)
 }

@@ -8,7 +8,10 @@ with fake_net, Http = client.new_pool(quiet: true)
 const port_80 = [Server { port: 80 }]
 
 fn ask_for(wanted: Str) -> Reply {
-  Service { address: "http://dictionary/v1", site: web.site("http://dictionary/v1") }.ask(wanted)
+  Service { address: "http://dictionary/v1", site: web.site("http://dictionary/v1") }.ask(
+    wanted,
+    _ => {},
+  )
 }
 
 // What `ask` makes of a server that takes these steps when it gets a request.
