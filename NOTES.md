@@ -67,16 +67,18 @@ With `--cache FILE`:
   refusal's can't be read until its body has ended, so a kill before then loses it.
 - If a save fails, the run says so, sends nothing more, prints no report and exits with 5. A file
   that opens but has no room is a failed save, even a new one. So is one that's removed or replaced
-  during the run.
+  during the run. A wait that couldn't be saved isn't known to the next run.
 - Age runs from an answer's arrival to this run's start, and using an answer doesn't renew it. One
   that's exactly `--max-age` old is still used, but `0s` uses none from earlier runs.
 - An answer that's too old answers no slot and confirms no word. It's gone for good once a run that
   it's too old for gets an answer to the same or a broader pattern. Any other answer stays.
+- A run frees the space of such answers at its end, by putting a new file in the old one's place. So
+  a symbolic link follows it, and a hard link doesn't. If that fails, the run says so and carries on.
 - A run keeps to an earlier run's `Retry-After`, whatever status it came with, and says that it's
   waiting. The command's own growing wait after a failure starts afresh in each run.
 - Earlier runs' requests count against this run's `--rate` and `--per`, but not its budget. One that
-  a kill cut off counts from when it was sent. `--max-age` affects neither waits nor counts, and a
-  run that needs no request never waits.
+  a kill cut off counts from when it was sent, or a moment later. `--max-age` affects neither waits
+  nor counts, and a run that needs no request never waits.
 - Time between runs goes by the machine's date. A request or a wait that's dated in the future
   counts from now.
 - A missing or empty file starts a new cache, which belongs to that `DICTIONARY_URL`, as it's

@@ -24,11 +24,13 @@ printed with a list of its entries.
 |-|-|
 | `--budget N` | The most requests to send, counting refused and lost ones. Required. |
 | `--rate N --per TIME` | The service's limit, as in `--rate 30 --per 1m`. The default is one a second. |
+| `--cache FILE` | A file that keeps the answers between runs. It's created if it's missing. |
+| `--max-age TIME` | How old an answer from that file may be. The default is `30d`, and `0s` uses none. |
 | `DICTIONARY_URL` | The service's address. |
 | `DICTIONARY_TOKEN` | A bearer token, if the service needs one. |
 
 It exits with 0 for a fill, 1 if the grid has none, 2 for bad input, 3 if the budget ran out, 4 if
-the service failed, and 5 if the output couldn't be written.
+the service failed, and 5 if the output couldn't be written or a save to the cache failed.
 
 The service has to answer `GET /words?pattern=C.T` with all of its words that fit, as in
 `{"words": ["cat", "cot"]}`. It can refuse with 429 or 503, and a `Retry-After` header.
@@ -43,10 +45,22 @@ length of entry is always enough**.
 The budget doesn't limit the search's time. A blank 15 by 15 grid took under a second with 80,000
 words, but with a third of those words the search often ran until it was stopped.
 
+## Keeping answers between runs
+
+With `--cache FILE`, each answer is saved as it arrives, and later runs use it for free. So you can
+change the theme entries, stop a run or let it spend its budget, and pay only for what's new.
+`--budget 0` works from the file alone. Runs on one file also share the service's rate limit, and
+keep to each other's `Retry-After`.
+
+A file belongs to one `DICTIONARY_URL`, and to one run at a time. One that can't be used is bad
+input, and is left as it was. NOTES.md has the exact rules.
+
 ## What's proved
 
 These hold whatever the sketch is and whatever the service does. They rest on Stet's own libraries,
-and don't say that a run ends, or that it can't crash.
+and don't say that a run ends, or that it can't crash. With `--cache`, what the service "answered"
+or "sent" includes the saved answers that are young enough. The proofs start from what was read from
+the file, and that this is what earlier runs saved is only tested.
 
 **The sketch**
 - Its slots are exactly its runs of two or more white squares, across and down, each once and
@@ -63,6 +77,17 @@ and don't say that a run ends, or that it can't crash.
 - When a request starts, fewer than `--rate` others have ended in the last `--per`, and every wait
   that was read from a `Retry-After` is over, even one that came with an answer. That's by this
   machine's monotonic clock. A request that was given up on could still reach the service later.
+
+**The cache file**
+- A run starts from exactly the file's answers that are young enough, or from none without a file.
+  None is used that was older than `--max-age` at the time taken as the run's start, and with `0s`
+  none at all. Every other one is, unless it's dated in the future.
+- No lookup is made from a file unless it has the SHA-256 hash of the service's address.
+- The rule on `--rate` and waits covers the file's requests and its last wait too. They're placed by
+  their saved dates, so long as those are in order and none is in the future.
+- The step that saves a request succeeds before it's sent, and the one that saves a reply before the
+  next request or the search. If one fails, nothing more is sent, no report is printed, and the exit
+  code is 5. What those steps write is only tested.
 
 **"The grid has no fill"**
 - It's only said if every way to fill the blanks either repeats an entry, or has one that the
@@ -100,3 +125,8 @@ crash the run. Crossing entries share a letter because both are read from the sa
   candidates is proved, and NOTES.md has the exception to that order.
 - Which slots are listed as dead ends or as unanswered, with their counts and order.
 - That every slot without words is listed. That's proved only for those that the cache calls empty.
+- That answers, requests and waits are saved with the right times and read back, and which old
+  answers a new one replaces. Generated series of runs are compared with a slow model.
+- That a kill, a power cut or a failing disk leaves a usable file with its earlier answers, that other
+  damage is noticed, and that one run at a time uses a file.
+- That a file which is refused is left unchanged, and that the token isn't written.
