@@ -96,7 +96,6 @@ fn in_order(times: [MonotonicTime]) -> List<MonotonicTime> {
   var ends = copy times
   for i in reverse 1..ends.size {
     invariant ends.size == times.size and every j in i..ends.size { ends[j - 1] <= ends[j] }
-    invariant if times.is_sorted() { ends == times }
 
     ends[i - 1] = min(ends[i - 1], ends[i])
   }

@@ -69,15 +69,8 @@ proof fn latest_are_enough(
   claim count_recent(ends[from..], now, limit)
     == min(count_recent(ends, now, limit), ends.size - from)
 
-  prove ends == ends[..from] + ends[from..]
-  prove count_recent(ends, now, limit)
-    == count_recent(ends[..from], now, limit) + count_recent(ends[from..], now, limit)
-
   if any end in ends[..from] { now - end < limit.per } {
     prove every end in ends[from..] { now - end < limit.per }
-    prove count_recent(ends[from..], now, limit) == ends.size - from
-  } else {
-    prove count_recent(ends[..from], now, limit) == 0
   }
 }
 
