@@ -127,6 +127,6 @@ crash the run. Crossing entries share a letter because both are read from the sa
 - That every slot without words is listed. That's proved only for those that the cache calls empty.
 - That answers, requests and waits are saved with the right times and read back, and which old
   answers a new one replaces. Generated series of runs are compared with a slow model.
-- That a kill, a power cut or a failing disk leaves a usable file with its earlier answers, that other
-  damage is noticed, and that one run at a time uses a file.
+- That a kill, a power cut or a failing disk leaves a usable file with its earlier answers, that
+  other damage is noticed, and that one run at a time uses a file.
 - That a file which is refused is left unchanged, and that the token isn't written.

@@ -56,7 +56,11 @@ fn replay(records: [List<u8>], address_hash: [u8; 32]) -> History? {
   saved
 }
 
-pub fn CacheFile.recall(self) -> Earlier { @history.recall(@limit, read_clock()) }
+pub fn CacheFile.recall(self) -> Earlier {
+  claim last read_clock() returned now and identical(result, @history.recall(@limit, now))
+
+  @history.recall(@limit, read_clock())
+}
 
 // A request is saved before it's sent, in case a kill cuts it off. Saving takes time, so the
 // request is dated a little ahead, and again if the disk was slower than that.

@@ -1,7 +1,7 @@
 // From a sketch to a fill: looks up its patterns, searches, and checks what the search found.
 import web
 import ./cache { Cache }
-import ./cache_file { CacheFile }
+import ./cache_file { CacheFile, NotSaved }
 import ./candidates { Candidates }
 import ./grid { Grid, Slot }
 import ./history { Earlier }
@@ -28,6 +28,13 @@ pub fn attempt(
 ) -> Attempt {
   proved require earlier.ends.is_sorted()
   claim web.Http.send.calls.size <= limits.budget and lookups.gather.calls.size <= 1
+
+  // The lookups get all that earlier runs left, and the file to save to.
+  claim before lookups.gather(_, _, _, recalled, saving_to) {
+    identical(recalled, earlier) and (saving_to is none) == (old file is none)
+  }
+
+  claim if lookups.gather failed NotSaved { .. } { fails NotSaved { .. } }
 
   // Every entry is a word that the service sent, and the sketch's own squares haven't changed.
   claim if succeeds and result.outcome is :filled(letters) {

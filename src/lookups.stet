@@ -4,7 +4,7 @@ import rate_limit
 import system
 import web
 import ./cache { Cache }
-import ./cache_file { CacheFile }
+import ./cache_file { CacheFile, NotSaved }
 import ./history { Earlier }
 import ./pace { Pace, count_recent, read_clock }
 import ./pattern { agrees, fits, is_pattern, is_word }
@@ -61,7 +61,7 @@ pub fn gather(
 
   // A save that fails is the end of the lookups.
   claim before exchange(_, _, _) { exchange never failed }
-  claim if succeeds { exchange never failed }
+  claim if exchange failed _ { fails NotSaved { .. } }
   claim before exchange(_, _, saving_to) { (saving_to is none) == (old file is none) }
 
   // A refusal that won't pass is the last request.

@@ -135,7 +135,12 @@ fn run(options: Options) -> Exit {
     if io.write_stdout failed _ {
       fails Failure { exit: :output_lost, .. }
     } else {
-      succeeds and result == exit_for(attempt)
+      succeeds
+        and (result is :filled) == (attempt.outcome is :filled(_))
+        and (result is :no_fill)
+          == (attempt.stop is :all_answered and attempt.outcome is not :filled(_))
+        and (result is :budget_spent) == (attempt.stop is :budget_spent)
+        and (result is :service_failed) == (attempt.stop is :service_failed(_))
     }
   }
 
