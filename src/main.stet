@@ -25,18 +25,17 @@ claim never uses io.write_stdout except [run]
 
 // Fills a crossword grid with words from the dictionary service at DICTIONARY_URL.
 data Options {
-  sketch: cli.File?,  // rows of letters, . for a blank and # for a block (default: standard input)
-  budget: Budget,     // the most requests to send
-  rate: Rate = 1,     // how many requests the service allows in each period
-  per: Period = 1s,   // the length of that period
-  cache: cli.File?,   // a file that keeps the answers between runs
-  max_age: Age?,      // how old an answer from that file may be (30d by default)
+  sketch: cli.File?,   // rows of letters, . for a blank and # for a block (default: standard input)
+  budget: Budget,      // the most requests to send
+  rate: Rate = 1,      // how many requests the service allows in each period
+  per: Period = 1s,    // the length of that period
+  cache: cli.File?,    // a file that keeps the answers between runs
+  max_age: Duration?,  // how old an answer from that file may be (30d by default)
 } where max_age is none or cache is not none, "--max-age needs --cache"
 
-Options is cli.Cli { sketch as "GRID" }
+Options is cli.Cli { sketch as "GRID", cache as "--cache FILE" }
 
 type Budget = Size
-type Age = Duration where it >= 0s, "can't be negative"
 
 const default_max_age = 24h * 30
 
