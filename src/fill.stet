@@ -27,7 +27,8 @@ pub fn attempt(
   edit file: CacheFile?,
 ) -> Attempt {
   proved require earlier.ends.is_sorted()
-  claim web.Http.send.calls.size <= limits.budget and lookups.gather.calls.size <= 1
+  claim web.Http.send.calls.size <= limits.budget
+  claim lookups.gather.calls.size <= 1
 
   // The lookups get all that earlier runs left, and the file to save to.
   claim before lookups.gather(_, _, _, recalled, saving_to) {

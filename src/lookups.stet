@@ -93,6 +93,9 @@ pub fn gather(
   claim if succeeds and result.stop is :budget_spent { Service.ask.calls.size == limits.budget }
   claim if succeeds { result.requests == Service.ask.calls.size }
 
+  // This follows from those two, but callers can only rely on a claim that names no calls.
+  claim if succeeds and result.stop is :budget_spent { result.requests == limits.budget }
+
   var cache = copy earlier.cache, waiting = patterns.filter(wanted => not cache.knows(wanted))
   var requests: Size = 0, pace = Pace.resume(limits.rate, earlier.ends, earlier.paused_until)
   var setbacks = Setbacks { delay: (earlier.paused_until - read_clock()).round_up(1s) }
@@ -104,8 +107,8 @@ pub fn gather(
       cache.confirms(word) == (was_sent(earlier, word) and is_word(word))
     }
 
-    invariant requests == Service.ask.calls.size
-      and web.Http.send.calls.size <= requests <= limits.budget
+    invariant requests <= limits.budget
+    invariant requests == Service.ask.calls.size and web.Http.send.calls.size <= requests
     invariant pace.paused_until >= earlier.paused_until and (file is none) == (old file is none)
     invariant pace.limit == limits.rate and pace.ends == earlier.ends + ends_so_far()
     invariant every exchange(_, _, _) returned past {

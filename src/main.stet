@@ -20,6 +20,7 @@ import ./service
 claim never uses network except [service.Service.ask]
 claim never uses service.Service.ask except [lookups.gather]
 claim never uses lookups.gather except [run]
+claim never uses fill.attempt except [run]
 claim never uses Stdout except [io.write_stdout, cli.read, cli.report]
 claim never uses io.write_stdout except [run]
 
@@ -84,8 +85,27 @@ fn save_failure(error: NotSaved) -> Failure {
   Failure { exit: :output_lost, message: "can't save to the cache {error.why}" }
 }
 
+fn open_cache(options: Options, address: Str, start: Moment) -> CacheFile? {
+  name = try options.cache
+  max_age = options.max_age else default_max_age
+  cache_file.open(name.path(), address, max_age, start) catch e {
+    fail match e {
+      Unusable(error) => Failure { exit: :bad_input, message: "can't use the cache {error.why}" }
+      NotSaved(error) => save_failure(error)
+    }
+  }
+}
+
+// All is saved by now, so this may fail without spoiling the run.
+fn tidy(take file: CacheFile?) {
+  if take file is some(saved) {
+    saved.tidy() catch e { say("can't tidy the cache {e}") }
+  }
+}
+
 fn run(options: Options) -> Exit {
-  claim web.Http.send.calls.size <= options.budget and lookups.gather.calls.size <= 1
+  claim web.Http.send.calls.size <= options.budget
+  claim lookups.gather.calls.size <= 1
   claim before lookups.gather(_, _, limits, _, _) {
     limits.budget == options.budget
       and limits.rate.n == options.rate
@@ -121,7 +141,7 @@ fn run(options: Options) -> Exit {
     any fill.attempt(puzzle, _, _, _, _) returned attempt { text == report.of(puzzle, attempt) }
   }
 
-  // These are the ways that it can end, for main's claims about the exit code.
+  // There's no way to exit with 0 or 1 but by printing the report of an attempt.
   claim if succeeds {
     fill.attempt returned _ and io.write_stdout returned _ and io.write_stdout never failed
   }
@@ -130,6 +150,7 @@ fn run(options: Options) -> Exit {
     fails Failure { exit: :bad_input | :service_failed | :output_lost, .. }
   }
 
+  // The exit says how the attempt ended, unless its report couldn't be written.
   claim every fill.attempt(_, _, _, _, _) returned attempt {
     if io.write_stdout failed _ {
       fails Failure { exit: :output_lost, .. }
@@ -143,6 +164,7 @@ fn run(options: Options) -> Exit {
     }
   }
 
+  // A save that fails ends the run with 5, and no report.
   claim if fill.attempt failed NotSaved { .. } {
     io.write_stdout never called and fails Failure { exit: :output_lost, .. }
   }
@@ -150,17 +172,7 @@ fn run(options: Options) -> Exit {
   start = Clock.now()
   dictionary = service.from_settings() catch e { fail Failure { exit: :bad_input, message: "{e}" } }
   puzzle = read_grid(options.sketch)
-  var file: CacheFile? = none
-  if options.cache is some(name) {
-    max_age = options.max_age else default_max_age
-    file = cache_file.open(name.path(), dictionary.address, max_age, start) catch e {
-      fail match e {
-        Unusable(error) => Failure { exit: :bad_input, message: "can't use the cache {error.why}" }
-        NotSaved(error) => save_failure(error)
-      }
-    }
-  }
-
+  var file = open_cache(options, dictionary.address, start)
   earlier = if file is some(saved) { saved.recall() } else { Earlier {} }
   rate = rate_limit.WindowLimit { n: options.rate, per: options.per }
   limits = Limits { budget: options.budget, rate }
@@ -174,11 +186,7 @@ fn run(options: Options) -> Exit {
     }
   }
 
-  // All is saved by now, so this may fail without spoiling the run.
-  if take file is some(saved) {
-    saved.tidy() catch e { say("can't tidy the cache {e}") }
-  }
-
+  tidy(file)
   if attempt.stop is :service_failed(why) { say("the dictionary service failed: {why}") }
   say("used {attempt.requests} of {options.budget.with_noun("request", "requests")}")
   io.write_stdout(report.of(puzzle, attempt)) catch e {
@@ -190,28 +198,21 @@ fn run(options: Options) -> Exit {
 
 fn say(message: Str) { Log.line("crossfill: {system.unquoted_line(message)}") }
 
+spec fn documented_code(exit: Exit) -> Int {
+  match exit {
+    :filled => 0
+    :no_fill => 1
+    :bad_input => 2
+    :budget_spent => 3
+    :service_failed => 4
+    :output_lost => 5
+  }
+}
+
 fn main() -> u8 {
-  claim run.calls.size <= 1 and lookups.gather.calls.size <= 1
-
-  // The exit code says how the attempt ended, unless its report couldn't be written.
-  claim every fill.attempt(_, _, _, _, _) returned attempt {
-    if io.write_stdout failed _ {
-      result == 5
-    } else {
-      (result == 0) == (attempt.outcome is :filled(_))
-        and (result == 1) == (attempt.stop is :all_answered and attempt.outcome is not :filled(_))
-        and (result == 3) == (attempt.stop is :budget_spent)
-        and (result == 4) == (attempt.stop is :service_failed(_))
-    }
-  }
-
-  // A save that fails ends the run with 5, and no report.
-  claim if fill.attempt failed NotSaved { .. } { result == 5 and io.write_stdout never called }
-
-  // Apart from --help, there's no other way to exit with 0 or 1.
-  claim if result == 0 or result == 1 {
-    run never called or (fill.attempt returned _ and io.write_stdout returned _)
-  }
+  claim run.calls.size <= 1
+  claim every run(_) returned ending { result == documented_code(ending) }
+  claim every run(_) failed failure { result == documented_code(failure.exit) }
 
   options = cli.read<Options>("crossfill") catch e { return cli.report(e) }
 
