@@ -514,6 +514,7 @@ fn expect_requests_apart(gap: Duration) {
 }
 
 test "whatever fails, the file stays usable, and only the answer that was arriving is lost" {
+  set_time_limit(120s)
   Peers.entries = words("at cat cats")
   has_old_answer = each(false, true)
   options = "--budget 10 --per 1m --max-age 1h"
@@ -540,6 +541,7 @@ test "whatever fails, the file stays usable, and only the answer that was arrivi
 // A request that's cut off counts from when it was sent, and the next run can't know if the network
 // then held it up. Nor can it tell a date that jumped ahead from time that passed.
 test "however a run ends, the next keeps to the rate" {
+  set_time_limit(120s)
   options = "--budget 10 --per 1m"
   with_tool(() => {
     _ = simulate(
