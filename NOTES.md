@@ -1,12 +1,10 @@
 # Notes
 
 ## Open questions
-- **How old is an answer that's dated in the future?** That happens once the clock has been set back,
-  and its real age can't be known. It's used if it's no further ahead than `--max-age`, so a small
-  correction costs nothing. Otherwise it counts as too old, and is paid for again.
-- **Should a request that a kill cut off count from later than when it was sent?** It counts from
-  then, as the ticket says. But if the network held it up, the service sees it closer to the next
-  run's first request than `--per`. Counting it from the next run's start would cost a longer wait.
+- **What should a run say when a ban leaves no fill?** The ticket doesn't say, and rule 7 forbids
+  "The grid has no fill" and "No possible words:" if the service's words would do. So the report has
+  words of its own, given under `--ban` below. The exit code is still 1, as there's to be no new one,
+  so a script has to read the first line to tell the two apart.
 
 ## Rules that must always hold
 1. Every across and down entry in my fill is a word that the service confirmed, even one that I
@@ -24,6 +22,9 @@
    search chose them or crossings forced them.
 9. Every word in my fill, and every "no words" or "no fill", rests only on this service's answers
    that are young enough.
+10. No fill that I'm given has a banned word, across or down, whether the search chose it or
+    crossings forced it.
+11. A ban never costs me an extra request.
 
 ## Other rules
 - An entry is a run of two or more white squares. A sketch with a white square that's in no entry,
@@ -59,6 +60,18 @@
 - A request counts against the rate limit until a whole period after it has ended.
 - Runs that don't share a `--cache` file know nothing of each other's answers, requests or waits.
 
+With `--ban WORDS`:
+- An empty word, or one with anything but A to Z, even a space, is bad input.
+- So is a sketch with a wholly fixed entry that's banned, if nothing else is wrong with it. The
+  complaint names the first by number, with across before down: "1 across is CAB, which is banned".
+- A ban lasts for one run. Banned words are saved to the cache like any others.
+- A slot whose words are all banned is listed under "Only banned words:", apart from those with no
+  words and those that went unanswered. There's then no search.
+- If all is answered and there's no fill, the report begins "The grid can't be filled from the words
+  that aren't banned." That doesn't promise a fill without the ban, as there's no second search.
+  It's still "The grid has no fill." if a slot has no words at all, or if the ban took none from any
+  slot.
+
 With `--cache FILE`:
 - A saved answer counts just as one from this run does, even an empty list. It costs no budget and
   no wait, and lookups are planned for the unanswered slots only.
@@ -70,6 +83,7 @@ With `--cache FILE`:
   during the run. A wait that couldn't be saved isn't known to the next run.
 - Age runs from an answer's arrival to this run's start, and using an answer doesn't renew it. One
   that's exactly `--max-age` old is still used, but `0s` uses none from earlier runs.
+- An answer that's dated in the future is used if it's no further ahead than `--max-age`.
 - An answer that's too old answers no slot and confirms no word. It's gone for good once a run that
   it's too old for gets an answer to the same or a broader pattern. Any other answer stays.
 - A run frees the space of such answers at its end, by putting a new file in the old one's place. So
