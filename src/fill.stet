@@ -1,5 +1,6 @@
 // From a sketch to a fill: looks up its patterns, searches, and checks what the search found.
 import web
+import ./ban { Banned }
 import ./cache { Cache }
 import ./cache_file { CacheFile, NotSaved }
 import ./candidates { Candidates }
@@ -12,15 +13,28 @@ import ./service { Service }
 
 pub type Outcome =
   | filled(letters: List<u8>)
-  | lacks_words(wordless: List<Slot>, unanswered: List<Slot>)  // so there was no search
-  | words_clash(dead_ends: List<Int>)  // how many times each slot ran out of words in the search
+  // There was no search. The slots in `only_banned` have words, but all of those are banned.
+  | lacks_words(wordless: List<Slot>, only_banned: List<Slot>, unanswered: List<Slot>)
+  // How many times each slot ran out of words in the search, and whether the ban had taken any.
+  | words_clash(dead_ends: List<Int>, ban_took_words: Bool)
+
+// Whether the ban may be all that stands in the way of a fill, once every slot is answered.
+pub fn Outcome.rests_on_ban(self) -> Bool {
+  match self {
+    :filled(_) => false
+    :lacks_words(wordless, only_banned, _) => wordless.is_empty() and not only_banned.is_empty()
+    :words_clash(_, ban_took_words) => ban_took_words
+  }
+}
 
 pub data Attempt { outcome: Outcome, requests: Size, stop: Stop }
 
 // The lookups come first. Every pattern that the search meets is a slot's own with more letters
-// fixed, so the cache answers it, and taking a word back never wastes a request.
+// fixed, so the cache answers it, and taking a word back never wastes a request. The lookups know
+// nothing of the ban, so it changes neither what's asked nor what's saved.
 pub fn attempt(
   puzzle: Grid,
+  banned: Banned,
   dictionary: Service,
   limits: Limits,
   earlier: Earlier,
@@ -54,7 +68,7 @@ pub fn attempt(
 
   // A slot is only called wordless if the service answered a pattern that takes it in, and sent no
   // word for it in any answer.
-  claim if succeeds and result.outcome is :lacks_words(wordless, _) {
+  claim if succeeds and result.outcome is :lacks_words(wordless, _, _) {
     every slot in wordless {
       was_answered(earlier, slot.read(puzzle.letters)) and every word: List<u8> {
         if is_word(word) and agrees(slot.read(puzzle.letters), word) { not was_sent(earlier, word) }
@@ -66,13 +80,15 @@ pub fn attempt(
   claim if succeeds and result.outcome is :filled(letters) { puzzle.is_completed_by(letters) }
 
   // If everything was answered and there's no fill, then however the grid is completed without a
-  // repeat, one of its entries is a word that the service was asked for, and never sent.
+  // repeat, one of its entries is a word that the service was asked for, and never sent. Only an
+  // outcome that rests on the ban may count a banned word too.
   claim if succeeds and result.stop is :all_answered and result.outcome is not :filled(_) {
     every letters: List<u8> {
       if puzzle.is_completed_by(letters) {
         any slot in puzzle.slots {
-          was_answered(earlier, slot.entry_in(letters))
-            and not was_sent(earlier, slot.entry_in(letters))
+          entry = slot.entry_in(letters)
+          (was_answered(earlier, entry) and not was_sent(earlier, entry))
+            or (result.outcome.rests_on_ban() and banned.has(entry))
         }
       }
     }
@@ -82,11 +98,13 @@ pub fn attempt(
   claim if succeeds {
     match result.outcome {
       :filled(_) => result.stop is :all_answered
-      :words_clash(dead_ends) => result.stop is :all_answered
+      :words_clash(dead_ends, _) => result.stop is :all_answered
         and dead_ends.size == puzzle.slots.size
         and has_dead_end(dead_ends)
-      :lacks_words(wordless, unanswered) => (result.stop is :all_answered) == (unanswered.size == 0)
-        and wordless.size + unanswered.size > 0
+      :lacks_words(wordless, only_banned, unanswered) => {
+        (result.stop is :all_answered) == (unanswered.size == 0)
+          and wordless.size + only_banned.size + unanswered.size > 0
+      }
     }
   }
 
@@ -98,45 +116,52 @@ pub fn attempt(
   proof entries_agree(puzzle)
 
   Attempt {
-    outcome: solve(puzzle, gathered.cache),
+    outcome: solve(puzzle, banned, gathered.cache),
     requests: gathered.requests,
     stop: gathered.stop,
   }
 }
 
-fn solve(puzzle: Grid, cache: Cache) -> Outcome {
-  claim if result is :filled(letters) { is_valid(puzzle, cache, letters) }
-  claim if result is :lacks_words(wordless, _) {
+fn solve(puzzle: Grid, banned: Banned, cache: Cache) -> Outcome {
+  claim if result is :filled(letters) { is_valid(puzzle, banned, cache, letters) }
+  claim if result is :lacks_words(wordless, _, _) {
     every slot in wordless { cache.has_no_word_for(slot.read(puzzle.letters)) }
   }
 
   claim if result is :filled(letters) { puzzle.is_completed_by(letters) }
-  claim if result is :words_clash(dead_ends) {
+  claim if result is :words_clash(dead_ends, _) {
     dead_ends.size == puzzle.slots.size and has_dead_end(dead_ends)
   }
 
-  claim if result is :lacks_words(wordless, unanswered) { wordless.size + unanswered.size > 0 }
-  claim (result is :lacks_words(_, unanswered) and unanswered.size > 0)
+  claim if result is :lacks_words(wordless, only_banned, unanswered) {
+    wordless.size + only_banned.size + unanswered.size > 0
+  }
+
+  claim (result is :lacks_words(_, _, unanswered) and unanswered.size > 0)
     == any slot in puzzle.slots { not cache.knows(slot.read(puzzle.letters)) }
 
   // No slot that's known to have no words goes unlisted.
   claim every slot in puzzle.slots {
     if cache.words_for(slot.read(puzzle.letters)) returns some([]) {
-      result is :lacks_words(wordless, _) and wordless.has(slot)
+      result is :lacks_words(wordless, _, _) and wordless.has(slot)
     }
   }
 
-  claim if result is :words_clash(_) | :lacks_words(_, []) {
+  claim if result is :words_clash(_, _) | :lacks_words(_, _, []) {
     every letters: List<u8> {
       if puzzle.is_completed_by(letters) {
-        any slot in puzzle.slots { cache.denies(slot.entry_in(letters)) }
+        any slot in puzzle.slots {
+          cache.denies(slot.entry_in(letters))
+            or (result.rests_on_ban() and banned.has(slot.entry_in(letters)))
+        }
       }
     }
   }
 
   var candidates = List<Candidates>(), wordless = List<Slot>(), unanswered = List<Slot>()
+  var only_banned = List<Slot>(), ban_took_words = false
   for done, slot in puzzle.slots {
-    invariant candidates.size + wordless.size + unanswered.size == done
+    invariant candidates.size + wordless.size + only_banned.size + unanswered.size == done
     invariant every each in wordless {
       puzzle.slots.has(each) and cache.has_no_word_for(each.read(puzzle.letters))
     }
@@ -156,7 +181,15 @@ fn solve(puzzle: Grid, cache: Cache) -> Outcome {
     match cache.words_for(slot.read(puzzle.letters)) {
       none => unanswered.push(slot)
       some([]) => wordless.push(slot)
-      some(words) => candidates.push(Candidates.of(slot.squares.size, words))
+      some(words) => {
+        allowed = words.filter(word => not banned.has(word))
+        if allowed.size < words.size { ban_took_words = true }
+        if allowed.is_empty() {
+          only_banned.push(slot)
+        } else {
+          candidates.push(Candidates.of(slot.squares.size, allowed))
+        }
+      }
     }
   }
 
@@ -169,11 +202,11 @@ fn solve(puzzle: Grid, cache: Cache) -> Outcome {
     prove cache.has_no_word_for(slot.entry_in(puzzle.letters))
   }
 
-  if candidates.size < puzzle.slots.size { return :lacks_words(wordless, unanswered) }
+  if candidates.size < puzzle.slots.size { return :lacks_words(wordless, only_banned, unanswered) }
   match search.run(puzzle, candidates) {
-    :impossible(dead_ends) => :words_clash(dead_ends)
+    :impossible(dead_ends) => :words_clash(dead_ends, ban_took_words)
     :filled(letters) => {
-      if not is_valid(puzzle, cache, letters) { panic("the search made an invalid fill") }
+      if not is_valid(puzzle, banned, cache, letters) { panic("the search made an invalid fill") }
       :filled(letters)
     }
   }
@@ -192,10 +225,11 @@ proof fn entries_agree(puzzle: Grid) {
 
 // A fill has one letter for each square, and its entries are read from those, so two that cross
 // can't differ.
-fn is_valid(puzzle: Grid, cache: Cache, letters: [u8]) -> Bool {
+fn is_valid(puzzle: Grid, banned: Banned, cache: Cache, letters: [u8]) -> Bool {
   claim if result { puzzle.is_completed_by(letters) }
 
   fits(puzzle.letters, letters)
     and puzzle.slots.all(slot => cache.confirms(slot.read(letters)))
+    and not puzzle.slots.any(slot => banned.has(slot.read(letters)))
     and grid.first_repeat(puzzle.slots.map(slot => slot.read(letters))) is none
 }

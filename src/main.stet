@@ -1,4 +1,5 @@
-// crossfill --budget N [--rate N] [--per DURATION] [--cache FILE [--max-age DURATION]] [GRID]
+// crossfill --budget N [--rate N] [--per DURATION] [--cache FILE [--max-age DURATION]]
+//           [--ban WORDS]... [GRID]
 //
 // Fills a crossword grid with words from the dictionary service at DICTIONARY_URL.
 import cli
@@ -7,6 +8,7 @@ import io
 import rate_limit
 import system
 import web
+import ./ban { WordList }
 import ./cache_file { CacheFile, NotSaved, Unusable }
 import ./fill { Attempt }
 import ./grid
@@ -26,15 +28,18 @@ claim never uses io.write_stdout except [run]
 
 // Fills a crossword grid with words from the dictionary service at DICTIONARY_URL.
 data Options {
-  sketch: cli.File?,   // rows of letters, . for a blank and # for a block (default: standard input)
-  budget: Budget,      // the most requests to send
-  rate: Rate = 1,      // how many requests the service allows in each period
-  per: Period = 1s,    // the length of that period
-  cache: cli.File?,    // a file that keeps the answers between runs
+  sketch: cli.File?,  // rows of letters, . for a blank and # for a block (default: standard input)
+  budget: Budget,  // the most requests to send
+  rate: Rate = 1,  // how many requests the service allows in each period
+  per: Period = 1s,  // the length of that period
+  cache: cli.File?,  // a file that keeps the answers between runs
   max_age: Duration?,  // how old an answer from that file may be (30d by default)
+  ban: List<WordList>,  // words to keep out of the fill, as in cab,cot
 } where max_age is none or cache is not none, "--max-age needs --cache"
 
-Options is cli.Cli { sketch as "GRID", cache as "--cache FILE" }
+Options is cli.Cli {
+  sketch as "GRID", cache as "--cache FILE", ban as "--ban WORDS"
+}
 
 type Budget = Size
 
@@ -119,7 +124,7 @@ fn run(options: Options) -> Exit {
       and any service.from_settings() returned configured { address == configured.address }
   }
 
-  claim before fill.attempt(_, _, _, recalled, saving_to) {
+  claim before fill.attempt(_, _, _, _, recalled, saving_to) {
     if options.cache is none {
       identical(recalled, Earlier {}) and saving_to is none
     } else {
@@ -132,13 +137,13 @@ fn run(options: Options) -> Exit {
 
   // What's filled is the sketch that was read, and all that's printed is the report of that
   // attempt.
-  claim before fill.attempt(puzzle, _, _, _, _) {
+  claim before fill.attempt(puzzle, _, _, _, _, _) {
     any read_grid(_) returned sketched { identical(sketched, puzzle) }
   }
 
   claim io.write_stdout.calls.size <= 1
   claim before io.write_stdout(text) {
-    any fill.attempt(puzzle, _, _, _, _) returned attempt { text == report.of(puzzle, attempt) }
+    any fill.attempt(puzzle, _, _, _, _, _) returned attempt { text == report.of(puzzle, attempt) }
   }
 
   // There's no way to exit with 0 or 1 but by printing the report of an attempt.
@@ -151,7 +156,7 @@ fn run(options: Options) -> Exit {
   }
 
   // The exit says how the attempt ended, unless its report couldn't be written.
-  claim every fill.attempt(_, _, _, _, _) returned attempt {
+  claim every fill.attempt(_, _, _, _, _, _) returned attempt {
     if io.write_stdout failed _ {
       fails Failure { exit: :output_lost, .. }
     } else {
@@ -171,12 +176,13 @@ fn run(options: Options) -> Exit {
 
   start = Clock.now()
   dictionary = service.from_settings() catch e { fail Failure { exit: :bad_input, message: "{e}" } }
+  banned = ban.words_in(options.ban)
   puzzle = read_grid(options.sketch)
   var file = open_cache(options, dictionary.address, start)
   earlier = if file is some(saved) { saved.recall() } else { Earlier {} }
   rate = rate_limit.WindowLimit { n: options.rate, per: options.per }
   limits = Limits { budget: options.budget, rate }
-  attempt = fill.attempt(puzzle, dictionary, limits, earlier, edit file) catch e {
+  attempt = fill.attempt(puzzle, banned, dictionary, limits, earlier, edit file) catch e {
     fail match e {
       NotSaved(error) => save_failure(error)
       NoAnswer(why) => Failure {

@@ -264,6 +264,100 @@ test "a sketch that has an entry twice is bad input" {
   })
 }
 
+test "a banned word is passed over, whatever its case" {
+  Peers.entries = words("cab cat")
+  (banned, fill) = each(("cab", "CAT"), ("CAT", "CAB"))
+  with_tool(() => {
+    run = run_command("--budget 10 --ban {banned}", input: "CA.")
+    expect (run.exit_code, picture_in(run)) == (0, fill) and Peers.asked == ["CA."]
+  })
+}
+
+test "bans add up, and may name a word twice" {
+  Peers.entries = words("cab can cap cat")
+  options = each("--ban cab,Cap", "--ban cab --ban Cap,cab", "--ban cab --ban Cap")
+  with_tool(() => {
+    run = run_command("--budget 10 {options}", input: "CA.#CA.")
+    expect run.exit_code == 0 and picture_in(run) is "CAN#CAT" | "CAT#CAN"
+  })
+}
+
+test "crossings don't force a banned word into the fill" {
+  Peers.entries = words("an as at no so to")
+  (banned, fill) = each(("an", "AT\nSO"), ("so", "AT\nNO"))
+  with_tool(() => {
+    run = run_command("--budget 10 --ban {banned}", input: "AT\n..")
+    expect (run.exit_code, picture_in(run)) == (0, fill)
+  })
+}
+
+test "only whole words are banned, and the dictionary needn't have them" {
+  Peers.entries = words("cab cat cats")
+  with_tool(() => {
+    run = run_command("--budget 10 --ban cat,zebra", input: "CA.#CA..")
+    expect (run.exit_code, picture_in(run)) == (0, "CAB#CATS") and Peers.asked.size == 2
+  })
+}
+
+test "a ban on an empty word, or on one that isn't all letters, is bad input" {
+  list =
+    each(`""`, "cab,", ",cab", "cab,,cat", "e-mail", "c.t", `"cab, cat"`, "café", "cab --ban 1")
+  with_tool(() => {
+    run = run_command("--budget 10 --ban {list}", input: "CA.")
+    expect (run.exit_code, run.stdout) == (2, "") and Peers.asked.is_empty()
+    expect run.stderr.contains("must be words of the letters A to Z, with commas between them")
+  })
+}
+
+test "slots whose words are all banned are listed, but not as having no words" {
+  with_tool(() => {
+    run = run_command("--budget 10 --ban cab,cat,ox", input: "CA.#T..#O.")
+    expect run.exit_code == 1
+    expect run.stdout == """
+      The grid can't be filled from the words that aren't banned.
+
+      Only banned words:
+        1 across: CA.
+        3 across: O.
+
+      """
+  })
+}
+
+test "they're listed apart from slots with no words, and from unanswered ones" {
+  with_tool(() => {
+    lists = "\nNo possible words:\n  2 across: Q.\n\nOnly banned words:\n  1 across: O.\n"
+    run = run_command("--budget 10 --ban ox", input: "O.#Q.#C..")
+    expect (run.exit_code, run.stdout) == (1, "The grid has no fill.\n{lists}")
+    spent = run_command("--budget 1 --ban ox", input: "O.#Q.#C..")
+    expect (spent.exit_code, spent.stdout)
+      == (3, "Gave up: the budget is spent.\n{lists}\nNot answered:\n  3 across: C..\n")
+  })
+}
+
+test "a grid whose every fill has a banned word isn't said to have no fill" {
+  with_tool(() => {
+    run = run_command("--budget 10 --ban cab", input: "CA.#CA.")
+    expect run.exit_code == 1
+    expect run.stdout == """
+      The grid can't be filled from the words that aren't banned.
+
+      No possible words that agree with the other entries:
+        2 across: CA. (1 dead end)
+
+      """
+  })
+}
+
+test "a ban that takes no word from any slot changes nothing" {
+  sketch = each(ring, "CA.#CA.#CA.", "Q..", "CA.#.OW#.OW")
+  with_tool(() => {
+    command = "--budget {each(1, 10)}"
+    expect run_command("{command} --ban zebra,cad,ox", input: sketch)
+      == run_command(command, input: sketch)
+  })
+}
+
 test "the service's address is required" {
   with_settings([], () => {
     expect run_command("ring --budget 9")

@@ -43,7 +43,7 @@ spec fn is_ascii(letters: [u8]) -> Bool {
 
 pub fn of(puzzle: Grid, attempt: Attempt) -> Text {
   proved require if attempt.outcome is :filled(letters) { puzzle.is_completed_by(letters) }
-  proved require if attempt.outcome is :words_clash(dead_ends) {
+  proved require if attempt.outcome is :words_clash(dead_ends, _) {
     dead_ends.size == puzzle.slots.size and has_dead_end(dead_ends)
   }
 
@@ -54,14 +54,15 @@ pub fn of(puzzle: Grid, attempt: Attempt) -> Text {
         + entries_of(puzzle, letters, :down)
   }
 
-  claim if attempt.outcome is :lacks_words(wordless, unanswered) {
+  claim if attempt.outcome is :lacks_words(wordless, only_banned, unanswered) {
     result
       == headline(attempt)
         + section_of("No possible words", wordless, puzzle.letters)
+        + section_of("Only banned words", only_banned, puzzle.letters)
         + section_of("Not answered", unanswered, puzzle.letters)
   }
 
-  claim if attempt.outcome is :words_clash(_) {
+  claim if attempt.outcome is :words_clash(_, _) {
     any slot in puzzle.slots {
       result.starts_with(
         headline(attempt)
@@ -73,12 +74,13 @@ pub fn of(puzzle: Grid, attempt: Attempt) -> Text {
 
   match attempt.outcome {
     :filled(letters) => show_fill(puzzle, letters)
-    :lacks_words(wordless, unanswered) => {
+    :lacks_words(wordless, only_banned, unanswered) => {
       headline(attempt)
         + show_slots("No possible words", wordless, puzzle.letters)
+        + show_slots("Only banned words", only_banned, puzzle.letters)
         + show_slots("Not answered", unanswered, puzzle.letters)
     }
-    :words_clash(dead_ends) => headline(attempt) + show_dead_ends(puzzle, dead_ends)
+    :words_clash(dead_ends, _) => headline(attempt) + show_dead_ends(puzzle, dead_ends)
   }
 }
 
@@ -111,9 +113,13 @@ fn show_entries(puzzle: Grid, letters: [u8], direction: Direction) -> Text {
 }
 
 fn headline(attempt: Attempt) -> Text {
-  claim result.starts_with("The grid has no fill") == (attempt.stop is :all_answered)
+  claim result.starts_with("The grid has no fill")
+    == (attempt.stop is :all_answered and not attempt.outcome.rests_on_ban())
 
   match attempt.stop {
+    :all_answered if attempt.outcome.rests_on_ban() => {
+      "The grid can't be filled from the words that aren't banned.\n"
+    }
     :all_answered => "The grid has no fill.\n"
     :budget_spent => "Gave up: the budget is spent.\n"
     :service_failed(_) => "Gave up: the dictionary service failed.\n"

@@ -1,0 +1,17 @@
+// The words that the setter doesn't want in a fill.
+import ./pattern { is_word }
+
+// In capitals, like the words in a grid.
+pub type Banned = Set<List<u8>>
+
+// What one --ban is given, as in "cab,Cot".
+pub type WordList = Text
+  where is_word_list(it), "must be words of the letters A to Z, with commas between them"
+
+fn is_word_list(text: Str) -> Bool {
+  split(text).all(word => not word.is_empty() and is_word(word))
+}
+
+fn split(list: Str) -> List<List<u8>> { list.bytes.upper_ascii().split(',').map(word => copy word) }
+
+pub fn words_in(lists: [WordList]) -> Banned { Set.of(lists.flat_map(list => split(list))) }
