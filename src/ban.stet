@@ -1,4 +1,5 @@
 // The words that the setter doesn't want in a fill.
+import ./grid { Grid, Slot }
 import ./pattern { is_word }
 
 // In capitals, like the words in a grid.
@@ -15,3 +16,8 @@ fn is_word_list(text: Str) -> Bool {
 fn split(list: Str) -> List<List<u8>> { list.bytes.upper_ascii().split(',').map(word => copy word) }
 
 pub fn words_in(lists: [WordList]) -> Banned { Set.of(lists.flat_map(list => split(list))) }
+
+// The first slot whose sketched entry is banned. One that has a blank isn't a word, so it can't be.
+pub fn first_in(puzzle: Grid, banned: Banned) -> Slot? {
+  try puzzle.slots.first_where(slot => banned.has(slot.read(puzzle.letters)))
+}

@@ -177,6 +177,19 @@ test "complaints about the sketch come first, and create no file" {
   })
 }
 
+test "so does the complaint about a banned entry" {
+  (sketch, complaint) = each(
+    ("CAB#COT", "1 across is CAB, which is banned"),
+    ("CAB#CAB", "1 across and 2 across are both CAB"),
+  )
+  with_tool(() => {
+    name = each("saved", "nowhere/saved")
+    expect run_command("--cache {name} --budget 10 --ban cot,cab", input: sketch)
+      == CommandResult { exit_code: 2, stderr: "crossfill: {complaint}\n" }
+    expect read_file_bytes("saved") is none and Peers.asked.is_empty()
+  })
+}
+
 test "a save that fails ends the run, and earlier answers stay usable" {
   Peers.script = [FakeResponse {}, FakeResponse { delay_ms: 2000 }]
   with_tool(() => {

@@ -8,7 +8,7 @@ import io
 import rate_limit
 import system
 import web
-import ./ban { WordList }
+import ./ban { Banned, WordList }
 import ./cache_file { CacheFile, NotSaved, Unusable }
 import ./fill { Attempt }
 import ./grid
@@ -84,6 +84,12 @@ fn read_grid(file: cli.File?) -> grid.Grid {
   grid.parse(sketch.utf8_lossy()) catch problem {
     fail Failure { exit: :bad_input, message: problem.message() }
   }
+}
+
+fn refuse_banned_entry(puzzle: grid.Grid, banned: Banned) {
+  slot = ban.first_in(puzzle, banned) else return
+  word = slot.read(puzzle.letters).utf8_lossy()
+  fail Failure { exit: :bad_input, message: "{slot.name()} is {word}, which is banned" }
 }
 
 fn save_failure(error: NotSaved) -> Failure {
@@ -178,6 +184,7 @@ fn run(options: Options) -> Exit {
   dictionary = service.from_settings() catch e { fail Failure { exit: :bad_input, message: "{e}" } }
   banned = ban.words_in(options.ban)
   puzzle = read_grid(options.sketch)
+  refuse_banned_entry(puzzle, banned)
   var file = open_cache(options, dictionary.address, start)
   earlier = if file is some(saved) { saved.recall() } else { Earlier {} }
   rate = rate_limit.WindowLimit { n: options.rate, per: options.per }

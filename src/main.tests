@@ -309,6 +309,31 @@ test "a ban on an empty word, or on one that isn't all letters, is bad input" {
   })
 }
 
+test "a sketch that has a banned entry is bad input, and the first is named" {
+  (sketch, banned, entry) = each(
+    ("CAB#COT", "cot,cab", "1 across is CAB"),
+    ("CAB\nO#.\nW..", "cow,cab", "1 across is CAB"),
+    ("CA.\nO#.\nWIN", "win,cow", "1 down is COW"),
+    ("CA.#cat", "cat", "2 across is CAT"),
+  )
+  with_tool(() => {
+    expect run_command("--budget 10 --ban {banned}", input: sketch)
+      == CommandResult { exit_code: 2, stderr: "crossfill: {entry}, which is banned\n" }
+    expect Peers.asked.is_empty()
+  })
+}
+
+test "the other complaints about a sketch come before a banned entry" {
+  (sketch, complaint) = each(
+    ("CAB#CAB", "1 across and 2 across are both CAB"),
+    ("CAB#.", "row 1, column 5: this square is in no entry"),
+  )
+  with_tool(() => {
+    expect run_command("--budget 10 --ban cot,cab", input: sketch)
+      == CommandResult { exit_code: 2, stderr: "crossfill: {complaint}\n" }
+  })
+}
+
 test "slots whose words are all banned are listed, but not as having no words" {
   with_tool(() => {
     run = run_command("--budget 10 --ban cab,cat,ox", input: "CA.#T..#O.")
