@@ -3,8 +3,8 @@ import json
 import tasks
 import server/scenarios {
   Behavior, CommandResult, FakeResponse, PeerRequest, Peers, becomes_true, main_host, move_clock,
-  peer_address, read_file_bytes, run_command, set_disk_fault, set_peer_behavior, start_command,
-  wait, write_file,
+  peer_address, read_file_bytes, run_command, set_disk_fault, set_peer, set_peer_behavior,
+  start_command, wait, write_file,
 }
 import ./helpers { Letter, is_match, three_letter_words, words }
 import ./main
@@ -66,6 +66,17 @@ test "a second run works from the file alone" {
     expect crossfill("CA.#.OT", "--budget 0")
       == CommandResult { stdout: first.stdout, stderr: "crossfill: used 0 of 0 requests\n" }
     expect Peers.asked.size == 2
+  })
+}
+
+test "a word can be banned for free, and a ban keeps nothing out of the file" {
+  Peers.entries = words("cab cat")
+  with_tool(() => {
+    _ = crossfill("CA.", each("--budget 10", "--budget 10 --ban cab", "--budget 10 --ban cab,cat"))
+    set_peer("dictionary", :drop, optional: true)
+    expect fill_of("CA.", "--budget 0 --ban cab") == "CAT"
+    expect fill_of("CA.", "--budget 0 --ban cat") == "CAB"
+    expect fill_of("CA.", "--budget 10 --ban cab,cat") == "exit 1" and Peers.asked == ["CA."]
   })
 }
 

@@ -65,7 +65,7 @@ pub fn is_fill_of(sketch: Str, fill: Str, dictionary: [List<u8>]) -> Bool {
   has_good_entries(fill, dictionary)
 }
 
-fn whole_entries_of(picture: Str) -> List<List<u8>> {
+pub fn whole_entries_of(picture: Str) -> List<List<u8>> {
   entries_of(picture).filter(entry => not entry.has('.'))
 }
 

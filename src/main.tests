@@ -5,7 +5,7 @@ import server/scenarios {
 }
 import ./helpers {
   SmallSketch, SmallWord, dictionary_of, has_fill, is_fill_of, is_match, sketch_of,
-  three_letter_words, words,
+  three_letter_words, whole_entries_of, words,
 }
 
 with scenarios
@@ -407,6 +407,48 @@ test "it fills the grids that the model can, and asks nothing twice" (
     }
 
     expect Set.of(Peers.asked).size == Peers.asked.size
+  })
+}
+
+// The first ban is generated. Each later one adds an entry of the last fill, as a setter would.
+test "with a ban it fills the grids that the model can from the rest, by the same requests" (
+  rows: SmallSketch,
+  entries: List<SmallWord>,
+  unwanted: SmallWord,
+  pick: Size,
+  is_tight: Bool,
+) {
+  (sketch, dictionary) = (sketch_of(rows), dictionary_of(entries))
+  _ = grid.parse(sketch) catch _ { return }
+  Peers.entries = dictionary
+  with_tool(() => {
+    command = "--budget {if is_tight { 2 } else { 12 }}"
+    _ = run_command(command, input: sketch)
+    asked = replace(edit Peers.asked, [])
+    var banned = dictionary_of([unwanted])
+    for _ in 0..4 {
+      run = run_command("{command} --ban {banned.join(",").utf8_lossy()}", input: sketch)
+      if whole_entries_of(sketch).any(entry => banned.has(entry)) {
+        expect run.exit_code == 2 and Peers.asked.is_empty()
+        break
+      }
+
+      rest = dictionary.filter(word => not banned.has(word))
+      expect replace(edit Peers.asked, []) == asked
+      expect run.exit_code == if has_fill(sketch, rest) { 0 } else { 1 }
+      if has_fill(sketch, dictionary) {
+        expect not run.stdout.contains("no fill") and not run.stdout.contains("No possible words:")
+      }
+
+      if run.exit_code == 1 {
+        expect run.stdout.lines().any(line => line.starts_with("  "))
+        break
+      }
+
+      expect is_fill_of(sketch, picture_in(run), rest)
+      used = whole_entries_of(picture_in(run))
+      banned.push(used[pick % used.size])
+    }
   })
 }
 

@@ -12,11 +12,12 @@ server = make_server(words, int(os.environ["PORT"]))
 threading.Thread(target=server.serve_forever, daemon=True).start()
 
 
-def crossfill(rows, dictionary, budget, seconds=60, output=subprocess.PIPE):
+def crossfill(rows, dictionary, budget, seconds=60, output=subprocess.PIPE, banned=()):
+    bans = [f"--ban={','.join(banned[at:at + 5000])}" for at in range(0, len(banned), 5000)]
     words[:] = dictionary
     server.asked.clear()
     run = subprocess.run(
-        [os.environ["PROGRAM"], "--budget", str(budget), "--rate", "1000"],
+        [os.environ["PROGRAM"], "--budget", str(budget), "--rate", "1000", *bans],
         input="\n".join(rows),
         env={**os.environ, "DICTIONARY_URL": f"http://127.0.0.1:{server.server_port}"},
         stdout=output,
@@ -33,16 +34,17 @@ def entries_of(rows):
     return [entry for line in lines for entry in line.split("#") if len(entry) > 1]
 
 
-def expect_fill(rows, dictionary, budget, seconds=60):
-    run = crossfill(rows, dictionary, budget, seconds)
+def expect_fill(rows, dictionary, budget, seconds=60, banned=()):
+    run = crossfill(rows, dictionary, budget, seconds, banned=banned)
     assert run.returncode == 0, run
     fill = run.stdout.split("\n\n")[0].split("\n")
     assert [len(row) for row in fill] == [len(row) for row in rows], fill
     for sketched, filled in zip("".join(rows), "".join(fill)):
         assert filled.isalpha() if sketched == "." else filled == sketched, fill
     entries = entries_of(fill)
-    assert set(entries) <= {word.upper() for word in dictionary}, fill
+    assert set(entries) <= {word.upper() for word in dictionary} - {word.upper() for word in banned}, fill
     assert len(set(entries)) == len(entries), fill
+    return entries
 
 
 english = "cab cat cow ten win ox".split()
@@ -89,7 +91,10 @@ top = """
 newspaper = top + [row[::-1] for row in reversed(top[:-1])]
 lengths = {len(entry) for entry in entries_of(newspaper)}
 large = [word for length in lengths for word in random_words(500_000 // len(lengths), length)]
-expect_fill(newspaper, large, budget=len(lengths))
+used = expect_fill(newspaper, large, budget=len(lengths))
+
+# The same with that fill's words banned, along with 50,000 others.
+expect_fill(newspaper, large, budget=len(lengths), banned=used + sorted(set(large))[::5][:50_000])
 
 # A grid of 100 by 100, with some 4,000 slots. Most have four letters, so 3,000 such words are too few.
 vast = ["".join("#" if (x + y) % 5 == 0 and 1 < x + y < 197 else "." for x in range(100)) for y in range(100)]
