@@ -182,8 +182,10 @@ fn solve(puzzle: Grid, banned: Banned, cache: Cache) -> Outcome {
       none => unanswered.push(slot)
       some([]) => wordless.push(slot)
       some(words) => {
-        allowed = words.filter(word => not banned.has(word))
-        if allowed.size < words.size { ban_took_words = true }
+        count = words.size
+        var allowed = take words
+        allowed.retain(word => not banned.has(word))
+        if allowed.size < count { ban_took_words = true }
         if allowed.is_empty() {
           only_banned.push(slot)
         } else {
