@@ -15,7 +15,13 @@ fn is_word_list(text: Str) -> Bool {
 
 fn split(list: Str) -> List<List<u8>> { list.bytes.upper_ascii().split(',').map(word => copy word) }
 
-pub fn words_in(lists: [WordList]) -> Banned { Set.of(lists.flat_map(list => split(list))) }
+pub fn words_in(lists: [WordList]) -> Banned {
+  claim every word: List<u8> {
+    result.has(word) == any list in lists { split(list).has(word) }
+  }
+
+  Set.of(lists.flat_map(list => split(list)))
+}
 
 // The first slot whose sketched entry is banned. One that has a blank isn't a word, so it can't be.
 pub fn first_in(puzzle: Grid, banned: Banned) -> Slot? {

@@ -49,6 +49,11 @@ pub fn attempt(
     identical(recalled, earlier) and (saving_to is none) == (old file is none)
   }
 
+  // They're for the sketch's own patterns within the setter's limits, whatever is banned.
+  claim before lookups.gather(_, wanted, allowed, _, _) {
+    wanted == puzzle.slots.map(slot => slot.entry_in(puzzle.letters)) and identical(allowed, limits)
+  }
+
   claim if lookups.gather failed NotSaved { .. } { fails NotSaved { .. } }
 
   // Every entry is a word that the service sent, and the sketch's own squares haven't changed.
@@ -64,6 +69,29 @@ pub fn attempt(
         puzzle.slots[first].read(letters) != puzzle.slots[later].read(letters)
       }
     }
+  }
+
+  // No entry is banned.
+  claim if succeeds and result.outcome is :filled(letters) {
+    every slot in puzzle.slots { not banned.has(slot.entry_in(letters)) }
+  }
+
+  // A slot is only said to have just banned words if that's all that the service sent for it.
+  claim if succeeds and result.outcome is :lacks_words(_, only_banned, _) {
+    every slot in only_banned {
+      was_answered(earlier, slot.entry_in(puzzle.letters)) and every word: List<u8> {
+        if is_word(word)
+            and agrees(slot.entry_in(puzzle.letters), word)
+            and was_sent(earlier, word) {
+          banned.has(word)
+        }
+      }
+    }
+  }
+
+  // The ban is only blamed if it has a word that the service sent, and that fits a slot.
+  claim if succeeds and result.outcome.rests_on_ban() {
+    any word in banned { was_sent(earlier, word) and fits_a_slot(puzzle, word) }
   }
 
   // A slot is only called wordless if the service answered a pattern that takes it in, and sent no
@@ -122,12 +150,23 @@ pub fn attempt(
   }
 }
 
+spec fn fits_a_slot(puzzle: Grid, word: [u8]) -> Bool {
+  any slot in puzzle.slots { agrees(slot.entry_in(puzzle.letters), word) }
+}
+
 fn solve(puzzle: Grid, banned: Banned, cache: Cache) -> Outcome {
   claim if result is :filled(letters) { is_valid(puzzle, banned, cache, letters) }
   claim if result is :lacks_words(wordless, _, _) {
     every slot in wordless { cache.has_no_word_for(slot.read(puzzle.letters)) }
   }
 
+  claim if result is :lacks_words(_, only_banned, _) {
+    every slot in only_banned {
+      has_only_or_banned(cache, banned, [], slot.entry_in(puzzle.letters))
+    }
+  }
+
+  claim if result.rests_on_ban() { takes_a_word(puzzle, banned, cache) }
   claim if result is :filled(letters) { puzzle.is_completed_by(letters) }
   claim if result is :words_clash(dead_ends, _) {
     dead_ends.size == puzzle.slots.size and has_dead_end(dead_ends)
@@ -166,6 +205,17 @@ fn solve(puzzle: Grid, banned: Banned, cache: Cache) -> Outcome {
       puzzle.slots.has(each) and cache.has_no_word_for(each.read(puzzle.letters))
     }
 
+    invariant every each in only_banned {
+      puzzle.slots.has(each)
+        and has_only_or_banned(cache, banned, [], each.entry_in(puzzle.letters))
+    }
+
+    invariant if ban_took_words {
+      takes_a_word(puzzle, banned, cache)
+    } else {
+      only_banned.size == 0
+    }
+
     invariant every each in puzzle.slots[..done] {
       if cache.words_for(each.read(puzzle.letters)) returns some([]) { wordless.has(each) }
     }
@@ -174,7 +224,9 @@ fn solve(puzzle: Grid, banned: Banned, cache: Cache) -> Outcome {
       == any i in 0..done { not cache.knows(puzzle.slots[i].read(puzzle.letters)) }
     invariant if candidates.size == done {
       every i in 0..done {
-        cache.has_only(candidates[i].listed, puzzle.slots[i].entry_in(puzzle.letters))
+        wanted = puzzle.slots[i].entry_in(puzzle.letters)
+        has_only_or_banned(cache, banned, candidates[i].listed, wanted)
+          and (ban_took_words or cache.has_only(candidates[i].listed, wanted))
       }
     }
 
@@ -204,6 +256,28 @@ fn solve(puzzle: Grid, banned: Banned, cache: Cache) -> Outcome {
     prove cache.has_no_word_for(slot.entry_in(puzzle.letters))
   }
 
+  prove every slot in only_banned {
+    every letters: List<u8> {
+      if puzzle.is_completed_by(letters) {
+        cache.denies(slot.entry_in(letters)) or banned.has(slot.entry_in(letters))
+      }
+    }
+  } by {
+    prove has_only_or_banned(cache, banned, [], slot.entry_in(puzzle.letters))
+  }
+
+  prove if only_banned.size > 0 {
+    every letters: List<u8> {
+      if puzzle.is_completed_by(letters) {
+        any slot in puzzle.slots {
+          cache.denies(slot.entry_in(letters)) or banned.has(slot.entry_in(letters))
+        }
+      }
+    }
+  } by {
+    prove puzzle.slots.has(only_banned[0])
+  }
+
   if candidates.size < puzzle.slots.size { return :lacks_words(wordless, only_banned, unanswered) }
   match search.run(puzzle, candidates) {
     :impossible(dead_ends) => :words_clash(dead_ends, ban_took_words)
@@ -212,6 +286,17 @@ fn solve(puzzle: Grid, banned: Banned, cache: Cache) -> Outcome {
       :filled(letters)
     }
   }
+}
+
+// Whether the answers show that any other word that fits the pattern is banned.
+spec fn has_only_or_banned(cache: Cache, banned: Banned, words: [List<u8>], wanted: [u8]) -> Bool {
+  cache.knows(wanted) and every word in cache.words {
+    if agrees(wanted, word) { words.has(word) or banned.has(word) }
+  }
+}
+
+spec fn takes_a_word(puzzle: Grid, banned: Banned, cache: Cache) -> Bool {
+  any word in banned { cache.confirms(word) and fits_a_slot(puzzle, word) }
 }
 
 proof fn entries_agree(puzzle: Grid) {

@@ -87,6 +87,9 @@ fn read_grid(file: cli.File?) -> grid.Grid {
 }
 
 fn refuse_banned_entry(puzzle: grid.Grid, banned: Banned) {
+  claim fails == any slot in puzzle.slots { banned.has(slot.entry_in(puzzle.letters)) }
+  claim if fails { fails Failure { exit: :bad_input, .. } }
+
   slot = ban.first_in(puzzle, banned) else return
   word = slot.read(puzzle.letters).utf8_lossy()
   fail Failure { exit: :bad_input, message: "{slot.name()} is {word}, which is banned" }
@@ -147,6 +150,16 @@ fn run(options: Options) -> Exit {
     any read_grid(_) returned sketched { identical(sketched, puzzle) }
   }
 
+  // The ban is what the options name, and a sketch that breaks it gets no further.
+  claim before fill.attempt(_, banned, _, _, _, _) {
+    any ban.words_in(lists) returned named { lists == options.ban and identical(named, banned) }
+  }
+
+  claim before fill.attempt(puzzle, banned, _, _, _, _) {
+    every slot in puzzle.slots { not banned.has(slot.entry_in(puzzle.letters)) }
+  }
+
+  claim before cache_file.open(_, _, _, _) { refuse_banned_entry returned _ }
   claim io.write_stdout.calls.size <= 1
   claim before io.write_stdout(text) {
     any fill.attempt(puzzle, _, _, _, _, _) returned attempt { text == report.of(puzzle, attempt) }
