@@ -69,6 +69,7 @@ proof fn latest_are_enough(
   claim count_recent(ends[from..], now, limit)
     == min(count_recent(ends, now, limit), ends.size - from)
 
+  // The ends are in order, so if one that's left out is recent, so are all the later ones.
   if any end in ends[..from] { now - end < limit.per } {
     prove every end in ends[from..] { now - end < limit.per }
   }
