@@ -26,11 +26,13 @@ printed with a list of its entries.
 | `--rate N --per TIME` | The service's limit, as in `--rate 30 --per 1m`. The default is one a second. |
 | `--cache FILE` | A file that keeps the answers between runs. It's created if it's missing. |
 | `--max-age TIME` | How old an answer from that file may be. The default is `30d`, and `0s` uses none. |
+| `--ban WORDS` | Words to keep out of the fill, as in `--ban cab,cot`. It can be given more than once. |
 | `DICTIONARY_URL` | The service's address. |
 | `DICTIONARY_TOKEN` | A bearer token, if the service needs one. |
 
-It exits with 0 for a fill, 1 if the grid has none, 2 for bad input, 3 if the budget ran out, 4 if
-the service failed, and 5 if the output couldn't be written or a save to the cache failed.
+It exits with 0 for a fill, 1 if the grid has none or a ban leaves none, 2 for bad input, 3 if the
+budget ran out, 4 if the service failed, and 5 if the output couldn't be written or a save to the
+cache failed.
 
 The service has to answer `GET /words?pattern=C.T` with all of its words that fit, as in
 `{"words": ["cat", "cot"]}`. It can refuse with 429 or 503, and a `Retry-After` header.
@@ -54,6 +56,15 @@ keep to each other's `Retry-After`.
 
 A file belongs to one `DICTIONARY_URL`, and to one run at a time. One that can't be used is bad
 input, and is left as it was. NOTES.md has the exact rules.
+
+## Banning words
+
+`--ban cab,cot` fills the grid from the other words. Case is ignored, and only whole words are
+banned, so banning CAT leaves CATS. A sketch with a wholly fixed entry that's banned is bad input.
+
+A ban doesn't change what's asked or saved, so with `--cache` you can ban a word and try again for
+free. If it may be why there's no fill, the report says "The grid can't be filled from the words
+that aren't banned". A slot that it leaves with nothing is listed under "Only banned words:".
 
 ## What's proved
 
@@ -97,23 +108,36 @@ the file, and that this is what earlier runs saved is only tested.
 - For both of those, a word only counts as sent if it fits the pattern that was asked.
 - A report without a fill always lists a slot, so the list of dead ends is never empty.
 
+**A ban**
+- The lookups are given the sketch's own patterns, the setter's limits and all the saved answers
+  that are young enough, whatever is banned.
+- A sketch with a banned entry is refused before any lookup, and before the cache file is opened.
+- The report only blames the ban if the service sent a banned word that fits a slot. Every way to
+  fill the blanks then has a banned word, a repeat, or a word that was asked for and never sent. The
+  rules above for "The grid has no fill" and "No possible words:" make no exception for a ban.
+- A slot is listed under "Only banned words:" only if it was answered, and every word that was sent
+  for it is banned.
+
 **The output**
 - The grid and entries that are printed are those of the fill that was checked. Apart from `--help`,
   nothing but the report goes to standard output.
 - Once the lookups have ended, the exit code is 5 if the report couldn't be written. Otherwise it's
-  0 exactly for a fill, 1 exactly for "The grid has no fill", 3 for a spent budget and 4 for a
-  failed service. It's only 3 if the whole budget was used and a slot is still unanswered.
+  0 exactly for a fill, 1 exactly for no fill with every slot answered, 3 for a spent budget and 4
+  for a failed service. It's only 3 if the whole budget was used and a slot is still unanswered.
 
 ## What's checked on every run
 
-Before a fill is printed, each entry is checked to be a word that the service sent and to differ from
-every other entry, and the sketch's blocks and letters to be unchanged. It's proved that no fill
-skips this check, and that one which passes has a letter in every blank. A fill that failed it would
-crash the run. Crossing entries share a letter because both are read from the same square.
+Before a fill is printed, each entry is checked to be a word that the service sent, that isn't banned
+and that differs from every other entry, and the sketch's blocks and letters to be unchanged. It's
+proved that no fill skips this check, and that one which passes has a letter in every blank. A fill
+that failed it would crash the run. Crossing entries share a letter because both are read from the
+same square.
 
 ## What's only tested
 
 - Splitting a sketch into rows, and which sketches are refused, as for having an entry twice.
+- Splitting `--ban`'s lists into words, which lists are refused, and which banned entry is named.
+- That a run with a ban sends the same requests as one without, and saves the banned words too.
 - That each HTTP call reaches the service as at most one request.
 - That a good answer is accepted, however slowly it comes.
 - Reading `Retry-After`, and that it isn't lost with a refusal whose body broke off.
@@ -123,7 +147,8 @@ crash the run. Crossing entries share a letter because both are read from the sa
   each length is enough.
 - The order in which slots and words are tried. Only the picking of an open slot with the fewest
   candidates is proved, and NOTES.md has the exception to that order.
-- Which slots are listed as dead ends or as unanswered, with their counts and order.
+- Which slots are listed as dead ends, as unanswered or as having only banned words, with their
+  counts and order.
 - That every slot without words is listed. That's proved only for those that the cache calls empty.
 - That answers, requests and waits are saved with the right times and read back, and which old
   answers a new one replaces. Generated series of runs are compared with a slow model.
