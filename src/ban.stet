@@ -6,7 +6,7 @@ import ./pattern { is_word }
 pub type Banned = Set<List<u8>>
 
 // What one --ban is given, as in "cab,Cot".
-pub type WordList = Text
+pub type Words = Text
   where is_word_list(it), "must be words of the letters A to Z, with commas between them"
 
 fn is_word_list(text: Str) -> Bool {
@@ -15,7 +15,7 @@ fn is_word_list(text: Str) -> Bool {
 
 fn split(list: Str) -> List<List<u8>> { list.bytes.upper_ascii().split(',').map(word => copy word) }
 
-pub fn words_in(lists: [WordList]) -> Banned {
+pub fn words_in(lists: [Words]) -> Banned {
   claim every word: List<u8> {
     result.has(word) == any list in lists { split(list).has(word) }
   }

@@ -8,7 +8,7 @@ import io
 import rate_limit
 import system
 import web
-import ./ban { Banned, WordList }
+import ./ban { Banned, Words }
 import ./cache_file { CacheFile, NotSaved, Unusable }
 import ./fill { Attempt }
 import ./grid
@@ -28,13 +28,13 @@ claim never uses io.write_stdout except [run]
 
 // Fills a crossword grid with words from the dictionary service at DICTIONARY_URL.
 data Options {
-  sketch: cli.File?,  // rows of letters, . for a blank and # for a block (default: standard input)
-  budget: Budget,  // the most requests to send
-  rate: Rate = 1,  // how many requests the service allows in each period
-  per: Period = 1s,  // the length of that period
-  cache: cli.File?,  // a file that keeps the answers between runs
+  sketch: cli.File?,   // rows of letters, . for a blank and # for a block (default: standard input)
+  budget: Budget,      // the most requests to send
+  rate: Rate = 1,      // how many requests the service allows in each period
+  per: Period = 1s,    // the length of that period
+  cache: cli.File?,    // a file that keeps the answers between runs
   max_age: Duration?,  // how old an answer from that file may be (30d by default)
-  ban: List<WordList>,  // words to keep out of the fill, as in cab,cot
+  ban: List<Words>,    // words to keep out of the fill, as in cab,cot
 } where max_age is none or cache is not none, "--max-age needs --cache"
 
 Options is cli.Cli {
