@@ -115,6 +115,8 @@ fn show_entries(puzzle: Grid, letters: [u8], direction: Direction) -> Text {
 fn headline(attempt: Attempt) -> Text {
   claim result.starts_with("The grid has no fill")
     == (attempt.stop is :all_answered and not attempt.outcome.rests_on_ban())
+  claim result.starts_with("The grid can't be filled from the words that aren't banned")
+    == (attempt.stop is :all_answered and attempt.outcome.rests_on_ban())
 
   match attempt.stop {
     :all_answered if attempt.outcome.rests_on_ban() => {
