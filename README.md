@@ -73,6 +73,9 @@ and don't say that a run ends, or that it can't crash. With `--cache`, what the 
 or "sent" includes the saved answers that are young enough. The proofs start from what was read from
 the file, and that this is what earlier runs saved is only tested.
 
+A word counts as sent if an answer listed it and it fits the pattern that was asked, even if a newer
+answer leaves it out.
+
 **The sketch**
 - Its slots are exactly its runs of two or more white squares, across and down, each once and
   numbered as in a newspaper. Every white square is in one. The proof starts from the rows once
@@ -90,12 +93,13 @@ the file, and that this is what earlier runs saved is only tested.
   machine's monotonic clock. A request that was given up on could still reach the service later.
 
 **The cache file**
-- A run starts from exactly the file's answers that are young enough, or from none without a file.
-  None is used that was older than `--max-age` at the time taken as the run's start, and with `0s`
-  none at all. Every other one is, unless it's dated in the future.
-- No lookup is made from a file unless it has the SHA-256 hash of the service's address.
-- The rule on `--rate` and waits covers the file's requests and its last wait too. They're placed by
-  their saved dates, so long as those are in order and none is in the future.
+- No saved answer is used that was older than `--max-age` when the run started, and with `0s` none
+  is used at all. Every other one is used, unless it's dated in the future. That the run's start is
+  timed correctly is only tested.
+- A file is only used if it's marked as belonging to this service's address.
+- The rule on `--rate` and waits also counts the file's requests and its last wait, by their saved
+  dates. Dates that are out of order or in the future, as when the clock is set back, are only
+  tested.
 - The step that saves a request succeeds before it's sent, and the one that saves a reply before the
   next request or the search. If one fails, nothing more is sent, no report is printed, and the exit
   code is 5. What those steps write is only tested.
@@ -105,16 +109,17 @@ the file, and that this is what earlier runs saved is only tested.
   service was asked for and never sent, in any answer. So the search never passes over a fill.
 - A slot is listed under "No possible words:" only if the service answered a pattern that covers
   it, and sent no word that fits it, in any answer.
-- For both of those, a word only counts as sent if it fits the pattern that was asked.
 - A report without a fill always lists a slot, so the list of dead ends is never empty.
 
 **A ban**
-- The lookups are given the sketch's own patterns, the setter's limits and all the saved answers
-  that are young enough, whatever is banned.
-- A sketch with a banned entry is refused before any lookup, and before the cache file is opened.
-- The report only blames the ban if the service sent a banned word that fits a slot. Every way to
-  fill the blanks then has a banned word, a repeat, or a word that was asked for and never sent. The
-  rules above for "The grid has no fill" and "No possible words:" make no exception for a ban.
+- A ban never costs an extra request. What's proved of that is that the lookups start from the same
+  patterns, limits and saved answers, whatever is banned. That they then send the same requests is
+  only tested.
+- A sketch with a wholly fixed entry that's banned is refused before any lookup, and before the
+  cache file is opened.
+- "The grid can't be filled from the words that aren't banned" is only said if that's true, and the
+  service sent a banned word that fits a slot. The grid may have no fill without the ban either.
+- A ban alone never leads to "The grid has no fill" or "No possible words:".
 - A slot is listed under "Only banned words:" only if it was answered, and every word that was sent
   for it is banned.
 
@@ -136,8 +141,9 @@ same square.
 ## What's only tested
 
 - Splitting a sketch into rows, and which sketches are refused, as for having an entry twice.
-- Splitting `--ban`'s lists into words, which lists are refused, and which banned entry is named.
-- That a run with a ban sends the same requests as one without, and saves the banned words too.
+- Splitting `--ban`'s lists into words and ignoring their case. The proofs and the check on each
+  fill start from those words.
+- Which `--ban` lists are refused, which banned entry is named, and that banned words are saved too.
 - That each HTTP call reaches the service as at most one request.
 - That a good answer is accepted, however slowly it comes.
 - Reading `Retry-After`, and that it isn't lost with a refusal whose body broke off.
@@ -149,7 +155,7 @@ same square.
   candidates is proved, and NOTES.md has the exception to that order.
 - Which slots are listed as dead ends, as unanswered or as having only banned words, with their
   counts and order.
-- That every slot without words is listed. That's proved only for those that the cache calls empty.
+- That every slot without words is listed.
 - That answers, requests and waits are saved with the right times and read back, and which old
   answers a new one replaces. Generated series of runs are compared with a slow model.
 - That a kill, a power cut or a failing disk leaves a usable file with its earlier answers, that
