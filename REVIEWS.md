@@ -43,3 +43,50 @@ I saw each of these. NOTES.md or README.md allows for the first five.
    exactly 0xE9 (the first is at offset 19), the file is accepted, and the next save erases the
    answers from there on. And if it's overwritten in place during a run, with something of exactly
    its size, the run exits with 0 and not 5, and the next run refuses the file.
+
+## 2027-01-07, a second look (33d6f0f)
+
+**No bug found.** This tried the built program where the review above didn't.
+
+- HTTPS, with TLS 1.2 too, a token and a key in the address. Certificates that are untrusted, expired
+  or for another host. IPv6, a 103 ahead of the answer, trailers, and a 429 with an unreadable body.
+- Cache files with their dates moved by an hour to ten years either way, as if the clock had changed,
+  and a daily limit that runs out during a run. Odd file names, and a private file staying private.
+- A kill, a full disk and a disk error at each write, sync and rename of a run, the freeing of space
+  included. The earlier answers always stayed usable. Signals during the search, and a run that's
+  suspended for 35 s during a request.
+- 640 themed 15 by 15 grids, with 30,000 to 83,000 words taken from English manuals and source code,
+  against a separate solver. Where both finished, they agreed on whether there's a fill.
+
+Not tried: a real power cut, or a change of date during a run.
+
+### For the owner to decide
+
+I saw each of these. None breaks SPEC.md or NOTES.md.
+
+1. **The search can run for minutes on a grid that has a fill, even with a large dictionary.** README.md
+   only warns of small ones. With about 80,000 words, few of them short, 39 of 400 runs were still
+   going at 10 s. I gave ten of those 3 minutes, and five didn't finish. A solver that favours the
+   slots that have failed most filled those five in under 5 s each. Held to fewest candidates first,
+   as SPEC.md asks, it filled none in 20 s. Should that order give way, or the search have a time
+   limit? This blank grid, with the words below, was still going at 3 minutes, and took that solver 2 s:
+
+       top = """.......#....... .......#....... .......#....... ....#.....#....
+                ###...#........ .....#....#.... ........#...### ...#.......#...""".split()
+       rows = top + [row[::-1] for row in reversed(top[:-1])]
+       letters = "e" * 12 + "taoins" * 7 + "hrdl" * 5 + "cumwfgyp" * 2 + "bvkjxqz"
+       chance = random.Random(7)
+       words = sorted({"".join(chance.choices(letters, k=k))
+                       for k in [1, 3, 4, 5, 6, 7, 8, 9] for _ in range(6000)})
+
+2. **A larger budget can turn an instant fill into a silent wait of a day.** Run `CA.#CO.#CU.` with
+   cab, cot and cut, and `--rate 2 --per 24h`. `--budget 2` fills it at once, with one request.
+   `--budget 6` pays for two, and then waits for the rate limit with nothing printed, so it looks
+   hung. Should the lookups be planned for the rate too, or a long wait be announced?
+3. **Two kinds of answer are paid for four times and thrown away,** and the run exits with 4. Each
+   complaint gives advice that only a programmer could follow. Should they be accepted?
+   - Over HTTPS, a whole `{"words": ["cab", "cat"]}` with no `Content-Length`, from a server that
+     then hangs up without closing the TLS session. It's accepted over HTTP, or with that close. The
+     complaint says to "set Request.allow_close_delimited".
+   - `{"words": null}`, which is how some servers write an empty list. The complaint says to "give
+     the field an empty default".
