@@ -101,3 +101,24 @@ vast = ["".join("#" if (x + y) % 5 == 0 and 1 < x + y < 197 else "." for x in ra
 too_few = [word for length in range(2, 6) for word in random_words(3000, length)]
 assert crossfill(vast, too_few, budget=9).returncode == 1
 expect_fill(vast, too_few + random_words(3000, 4), budget=9)
+
+# A grid with wide corners, where an early word that leads nowhere takes very long to rule out.
+top = """
+    .......#.......
+    .......#.......
+    .......#.......
+    ....#.....#....
+    ###...#........
+    .....#....#....
+    ........#...###
+    ...#.......#...
+""".split()
+wide = top + [row[::-1] for row in reversed(top[:-1])]
+
+
+def drawn_words(seed):
+    chance.seed(seed)
+    return sorted({word for length in [1, 3, 4, 5, 6, 7, 8, 9] for word in random_words(6000, length)})
+
+
+expect_fill(wide, drawn_words(7), budget=200, seconds=30)
