@@ -121,4 +121,12 @@ def drawn_words(seed):
     return sorted({word for length in [1, 3, 4, 5, 6, 7, 8, 9] for word in random_words(6000, length)})
 
 
-expect_fill(wide, drawn_words(7), budget=200, seconds=30)
+# Whichever words are drawn, it's filled in good time, and in the same way twice. So is a sketch that
+# keeps two of that fill's entries as its theme.
+for seed in range(1, 11):
+    drawn = drawn_words(seed)
+    used = expect_fill(wide, drawn, budget=200, seconds=30)
+    assert expect_fill(wide, drawn, budget=200, seconds=30) == used, seed
+    theme = iter(entry for entry in used if len(entry) == 8)
+    themed = [row.replace("." * 8, next(theme)) if "." * 8 in row else row for row in wide[:7]]
+    expect_fill(themed + wide[7:], drawn, budget=200, seconds=30)
