@@ -45,7 +45,8 @@
 - When slots have too few words between them, the one that's left without is listed. That's never
   an entry that the setter wholly fixed.
 - Only whole words count as repeats, so CAT and CATS may both appear.
-- A stuck slot may go ahead of one with fewer candidates. The search has no time limit.
+- A stuck slot may go ahead of one with fewer candidates, even before the search starts again. The
+  report's counts of dead ends include those from before it did.
 - Every list from the service is taken to be complete, since it never caps or pages them.
 - After a failed request the command waits 1 s, doubling up to 1 minute, or for as long as
   `Retry-After` says if that's longer, even if the response's body broke off. A date there goes by

@@ -44,8 +44,13 @@ sketch's patterns, and then backtracks, fewest candidates first, on cached answe
 budget is tight it asks for all the slots of a length at once, so **one answered request for each
 length of entry is always enough**.
 
-The budget doesn't limit the search's time. A blank 15 by 15 grid took under a second with 80,000
-words, but with a third of those words the search often ran until it was stopped.
+A search that keeps meeting dead ends starts again, and then favors the slots that have had the most
+of them. That costs no request, and the same input always gives the same fill.
+
+The search has no time limit, and the budget doesn't limit it. Most 15 by 15 grids that were tried
+took a few seconds at most, but with a small dictionary some ran until they were stopped. **A large
+dictionary can be slow too:** with 80,000 words, a themed grid with wide corners took 18 s, and a
+harder one could take far longer.
 
 ## Keeping answers between runs
 
@@ -151,8 +156,9 @@ same square.
   than it has to be.
 - That the search ends, with a fill that passes the check if there is one, and that one request for
   each length is enough.
-- The order in which slots and words are tried. Only the picking of an open slot with the fewest
-  candidates is proved, and NOTES.md has the exception to that order.
+- The order in which slots and words are tried, when the search starts again, and how long it takes.
+  Only the picking of an open slot with the fewest candidates is proved. That's the order until the
+  search starts again, and NOTES.md has the exception to it.
 - Which slots are listed as dead ends, as unanswered or as having only banned words, with their
   counts and order.
 - That every slot without words is listed.

@@ -9,6 +9,9 @@
 // A choice anywhere in the grid can share the blame, just by using up a word. After going back to
 // one of those, the slot that was stuck goes next, whatever its number of candidates. If it's stuck
 // either way, that then shows without trying every mix of the choices in between.
+//
+// An early word can doom a far corner, and ruling it out may take hours. So a search that keeps
+// meeting dead ends starts again, and from then on favors the slots that have had the most of them.
 part proofs/search
 
 import bitset { BitSet }
@@ -16,6 +19,7 @@ import ./board { Board, Causes, SlotState }
 import ./candidates { Candidates, LetterSet, any_letter, has_letter, is_within }
 import ./grid { Grid, Slot, blank }
 import ./matching { Matching }
+import ./patience { Patience }
 import ./pattern { is_word }
 
 pub spec fn has_dead_end(dead_ends: [Int]) -> Bool {
@@ -27,7 +31,7 @@ pub type Outcome =
   | impossible(dead_ends: List<Int>)  // how many times each slot ran out of words
 
 // `candidates` has each slot's words, which have to fit its pattern.
-pub fn run(puzzle: Grid, candidates: [Candidates]) -> Outcome {
+pub fn run(puzzle: Grid, candidates: [Candidates], patience: Patience = Patience {}) -> Outcome {
   proved require candidates.size == puzzle.slots.size
 
   // It only gives up if, whatever the letters, some entry isn't a candidate or is a repeat.
@@ -44,7 +48,7 @@ pub fn run(puzzle: Grid, candidates: [Candidates]) -> Outcome {
     dead_ends.size == puzzle.slots.size and has_dead_end(dead_ends)
   }
 
-  var search = Search.new(puzzle, candidates)
+  var search = Search.new(puzzle, candidates, patience)
   spec task = search.task
   if not search.fill() {
     prove every letters: List<u8> {
@@ -114,13 +118,15 @@ type Search {
   dead_ends: List<Int>,
   choices: List<Choice> = [],
   takers: Causes = BitSet.new(),
+  patience: Patience,
+  has_restarted: Bool = false,
   task: ProofOnly<Task>,
   path: ProofOnly<List<Placed>> = proof_only([]),
 }
   claim @task.crossings == @crossings and @task.words.size == @board.states.size
   claim @dead_ends.size == @task.words.size and every times in @dead_ends { times >= 0 }
 
-fn Search.new(puzzle: Grid, candidates: [Candidates]) -> Search {
+fn Search.new(puzzle: Grid, candidates: [Candidates], patience: Patience) -> Search {
   proved require candidates.size == puzzle.slots.size
   claim are_crossings_of(result.task.crossings, puzzle.slots)
   claim result.task.words == candidates.map(words => words.listed)
@@ -134,6 +140,7 @@ fn Search.new(puzzle: Grid, candidates: [Candidates]) -> Search {
     is_fixed: puzzle.slots.map(slot => not slot.read(puzzle.letters).has(blank)),
     board: Board.new(candidates),
     dead_ends: List.filled(puzzle.slots.size, 0),
+    patience,
   }
 }
 
@@ -158,10 +165,15 @@ fn Search.fill(edit self) -> Bool {
   }
 
   var stuck: Size? = none
-  while (stuck.take() else @tightest_open_slot()) is some(slot) {
+  while (stuck.take() else @next_open_slot()) is some(slot) {
     invariant identical(@task, old @task) and @path.size == @choices.size
     invariant @can_go_back() and @task.loses_no_fill(@path, @board.states)
     invariant has_dead_end(@dead_ends) or @is_shared_out()
+
+    if @dead_ends.sum() > @patience.limit {
+      @restart()
+      continue
+    }
 
     @takers.remove(@choices.size)
     untried = @ranked_words(slot).reversed()
@@ -207,6 +219,29 @@ fn Search.go_back(edit self, depth: Size, causes: Causes) {
   @choices[depth].blame.remove(depth)
   proof word_can_go(@task, @path, depth, causes, was.untried, was.blame, @choices[depth].blame)
   @path = proof_only(@path[..depth])
+
+  // With no earlier choice left to change, the word is out for good. That's how a grid is shown to
+  // have no fill, so it shouldn't be cut short by a restart.
+  if @choices[..depth].all(choice => choice.untried.is_empty()) {
+    @patience.extend(@dead_ends.sum())
+  }
+}
+
+// Takes back every choice. The counts of dead ends stay, to steer the next try.
+fn Search.restart(edit self) {
+  proved require @path.size == @choices.size and @can_go_back()
+  proved require @task.loses_no_fill(@path, @board.states)
+  claim @choices.size == 0 and @path.size == 0 and @task.loses_no_fill(@path, @board.states)
+
+  if @choices.first() is some(first) { @board.undo_to(first.trail_size) }
+  @choices.clear()
+  @path = proof_only(@path[..0])
+  @patience.start_again(@dead_ends.sum())
+  @has_restarted = true
+}
+
+fn Search.next_open_slot(self) -> Size? {
+  if @has_restarted { @hardest_open_slot() } else { @tightest_open_slot() }
 }
 
 // The first of the open slots that have the fewest candidates.
@@ -223,6 +258,26 @@ fn Search.tightest_open_slot(self) -> Size? {
 
   tightest = try @board.states.find_min_by(state => (state.is_placed, state.candidates.count()))
   if @board.states[tightest].is_placed { none } else { tightest }
+}
+
+// The first of the open slots that have the fewest spare candidates for each of their dead ends.
+fn Search.hardest_open_slot(self) -> Size? {
+  claim (result is none) == every state in @board.states { state.is_placed }
+  claim if result is some(slot) {
+    slot < @board.states.size and not @board.states[slot].is_placed
+  }
+
+  var hardest: Size? = none, least_room = 0.0
+  for slot, state in @board.states {
+    if state.is_placed { continue }
+    room = F64(state.candidates.count() - 1) / F64(@dead_ends[slot] + 1)
+    if hardest is none or room < least_room {
+      hardest = slot
+      least_room = room
+    }
+  }
+
+  hardest
 }
 
 // The slot's candidates, best first: those that leave the crossing slots the most ways to go on.

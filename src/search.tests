@@ -8,17 +8,21 @@ fn candidates_in(puzzle: Grid, dictionary: [List<u8>]) -> List<List<List<u8>>> {
   puzzle.slots.map(slot => dictionary.filter(word => pattern.fits(slot.read(puzzle.letters), word)))
 }
 
-fn search_for(puzzle: Grid, lists: [List<List<u8>>]) -> Outcome {
-  run(puzzle, packed(puzzle, lists))
+// This starts again at the first dead end, so that small grids are restarted too.
+const hasty = Patience { limit: 0, span: 0 }
+
+fn search_for(puzzle: Grid, lists: [List<List<u8>>], patience: Patience = Patience {}) -> Outcome {
+  run(puzzle, packed(puzzle, lists), patience)
 }
 
 fn packed(puzzle: Grid, lists: [List<List<u8>>]) -> List<Candidates> {
   List.filled_by(lists.size, slot => Candidates.of(puzzle.slots[slot].squares.size, lists[slot]))
 }
 
-fn fill_of(sketch: Str, dictionary: [List<u8>]) -> Text? {
+fn fill_of(sketch: Str, dictionary: [List<u8>], patience: Patience = Patience {}) -> Text? {
   puzzle = grid.parse(sketch)
-  :filled(letters) = search_for(puzzle, candidates_in(puzzle, dictionary)) else return none
+  :filled(letters) =
+    search_for(puzzle, candidates_in(puzzle, dictionary), patience) else return none
   letters.chunks(puzzle.width).map(row => row.utf8_lossy()).join("\n")
 }
 
@@ -28,10 +32,20 @@ test "crossing words agree" {
 
 test "the slot with the fewest candidates goes first" {
   puzzle = grid.parse("...\n###\nC..\n###\n.A.")
-  var search = Search.new(puzzle, packed(puzzle, candidates_in(puzzle, words("BAT CAT COT HAT"))))
+  candidates = packed(puzzle, candidates_in(puzzle, words("BAT CAT COT HAT")))
+  var search = Search.new(puzzle, candidates, Patience {})
   expect search.fill()
   expect search.choices.map(choice => puzzle.slots[choice.slot].name())
     == ["2 across", "3 across", "1 across"]
+}
+
+test "a slot's dead ends only put it first once the search has met too many" {
+  puzzle = grid.parse("C..#...")
+  candidates = packed(puzzle, candidates_in(puzzle, words("BAT CAT COT HAT")))
+  (dead_ends, first) = each((100, "1 across"), (101, "2 across"))
+  var search = Search.new(puzzle, candidates, Patience { limit: 100 })
+  search.dead_ends[1] = dead_ends
+  expect search.fill() and puzzle.slots[search.choices[0].slot].name() == first
 }
 
 test "the word that leaves its crossings the most candidates is tried first" {
@@ -67,7 +81,7 @@ test "it finds a fill exactly when trying every letter does" (
   entries: List<SmallWord>,
 ) {
   (sketch, dictionary) = (sketch_of(rows), dictionary_of(entries))
-  found = fill_of(sketch, dictionary) catch grid.Problem(_) { return }
+  found = fill_of(sketch, dictionary, each(Patience {}, hasty)) catch grid.Problem(_) { return }
   expect (found is not none) == has_fill(sketch, dictionary)
   if found is some(fill) { expect is_fill_of(sketch, fill, dictionary) }
 }
@@ -97,6 +111,13 @@ test "nor does it when the rest of the grid uses up the corner's words" {
   separate = List<List<List<u8>>>.filled_by(26, first => [pair(first, 0), pair(first, 4)])
   expect search_for(puzzle, corner[..3] + separate + corner[3..]) is :impossible(dead_ends)
     and dead_ends.sum() < 26 * 26 * 2
+}
+
+test "a search that's steadily ruling words out isn't made to start again" {
+  puzzle = grid.parse("..\n..")
+  corner = List.filled_by(4, gap => List.filled_by(26, first => pair(first, gap)))
+  expect search_for(puzzle, corner, Patience { limit: 2, span: 2 }) is :impossible(dead_ends)
+    and dead_ends.sum() == 26
 }
 
 const staggered = """
@@ -144,7 +165,7 @@ test "it finds a fill when one is hidden among wrong words" {
     Set.of(list).keys().sorted()
   })
 
-  expect search_for(puzzle, candidates) is :filled(letters)
+  expect search_for(puzzle, candidates, each(Patience {}, hasty)) is :filled(letters)
     and is_fill_with(puzzle, candidates, letters)
 }
 
@@ -174,7 +195,7 @@ test "it finds a fill when the slots compete for its words" {
     candidates[index].retain(word => word == slot.read(planted) or rng.below(keep_one_in) == 0)
   }
 
-  expect search_for(puzzle, candidates) is :filled(letters)
+  expect search_for(puzzle, candidates, each(Patience {}, hasty)) is :filled(letters)
     and is_fill_with(puzzle, candidates, letters)
 }
 
