@@ -3,6 +3,7 @@
 import os
 import random
 import subprocess
+import sys
 import threading
 
 from stand_in import make_server
@@ -122,8 +123,8 @@ def drawn_words(seed):
 
 
 # Whichever words are drawn, it's filled in good time, and in the same way twice. So is a sketch that
-# keeps two of that fill's entries as its theme.
-for seed in range(1, 11):
+# keeps two of that fill's entries as its theme. slow/seeds.sh passes more seeds.
+for seed in map(int, sys.argv[1:] or [1, 7]):
     drawn = drawn_words(seed)
     used = expect_fill(wide, drawn, budget=200, seconds=30)
     assert expect_fill(wide, drawn, budget=200, seconds=30) == used, seed
