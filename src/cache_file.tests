@@ -234,6 +234,22 @@ test "an answer that's too old stays until a new one replaces it" {
   })
 }
 
+test "a word that the service has withdrawn stays out, until it's listed again" {
+  Peers.entries = words("cab cat")
+  with_tool(() => {
+    expect fill_of("...") == "CAB"
+    Peers.entries = words("cat")
+    expect fill_of("CA.", "--budget 10 --max-age 0s") == "CAT" and Peers.asked == ["...", "CA."]
+    expect fill_of("CA.", "--budget 0") == "CAT" and fill_of("...", "--budget 0") == "CAT"
+    fixed = crossfill("CAB", "--budget 0")
+    expect fixed.exit_code == 1 and fixed.stdout.ends_with("No possible words:\n  1 across: CAB\n")
+
+    Peers.entries = words("cab cat")
+    expect fill_of(".AB", "--budget 10 --max-age 0s") == "CAB"
+    expect fill_of("CAB", "--budget 0") == "CAB" and Peers.asked.size == 3
+  })
+}
+
 test "an answer lasts for 30 days, however often it's used" {
   with_tool(() => {
     _ = crossfill("CA.")

@@ -12,7 +12,8 @@ with scenarios
 
 shared type Dictionary {
   entries: List<List<u8>>,
-  late_entries: List<List<u8>> = [],  // It gains these after its first answer.
+  late_entries: List<List<u8>> = [],  // It gains these after its first answer,
+  dropped: List<List<u8>> = [],       // and loses these.
   headers: List<(Text, Text)> = [],
   asked: List<Text> = [],
   times: List<Moment> = [],
@@ -27,6 +28,7 @@ Dictionary is Peers {
     found =
       @entries.filter(word => is_match(wanted, word.upper_ascii())).map(word => word.utf8_lossy())
     @entries.append(replace(edit @late_entries, []))
+    @entries.retain(word => not @dropped.has(word))
     FakeResponse { headers: @headers, body: json.object().put("words", found).finish() }
   }
 }
@@ -117,6 +119,16 @@ test "a word that one answer left out and another listed is still a word" {
     run = run_command("--budget 10", input: "CA.#.AT")
     expect Peers.asked == ["CA.", ".AT"]
     expect (run.exit_code, picture_in(run)) == (0, "CAT#BAT")
+  })
+}
+
+test "a word that a later answer leaves out is no longer a word" {
+  Peers.entries = words("cab cat tab")
+  Peers.dropped = words("cab")
+  with_tool(() => {
+    run = run_command("--budget 10", input: "CA.#.AB")
+    expect Peers.asked == ["CA.", ".AB"]
+    expect (run.exit_code, picture_in(run)) == (0, "CAT#TAB")
   })
 }
 
