@@ -21,9 +21,15 @@ pub fn Cache.confirms(self, word: [u8]) -> Bool { @words.has(word) }
 // as "E-MAIL".
 pub fn Cache.store(edit self, asked: [u8], words: [List<u8>]) {
   claim @answered == old @answered + [asked]
+
+  // This answer now decides every word that fits its pattern, and no other.
   claim every word: List<u8> {
-    @words.has(word)
-      == ((old @words).has(word) or (words.has(word) and agrees(asked, word) and is_word(word)))
+    @confirms(word)
+      == if agrees(asked, word) {
+        words.has(word) and is_word(word)
+      } else {
+        (old self).confirms(word)
+      }
   }
 
   @answered.push(asked)

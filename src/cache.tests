@@ -1,4 +1,4 @@
-import ./helpers { words }
+import ./helpers { Letter, is_match, words }
 
 test "an answer serves its own pattern and every narrower one" {
   var cache = Cache.new()
@@ -31,4 +31,27 @@ test "a pattern gets its words from all of the answers, each once" {
   expect cache.words_for("C..") == words("COT CUT CAT")
   expect cache.words_for("..T") == words("COT CUT BAT CAT")
   expect cache.words_for("B..") is none
+}
+
+type Pattern = [Letter?; 2]
+
+fn text_of(squares: Pattern) -> Text { squares.map(square => square?.text else ".").join("") }
+
+test "whatever the answers, the last one whose pattern a word fits decides it" (
+  answers: List<(Pattern, List<[Letter; 2]>)>,
+  slot: Pattern,
+) {
+  all = words("AA AB AC BA BB BC CA CB CC")
+  var cache = Cache.new(), model = List<List<u8>>()
+  for (squares, entries) in answers {
+    asked = text_of(squares)
+    listed = entries.map(entry => entry.flat_map(letter => copy letter.text.bytes))
+    cache.store(asked, listed)
+    model =
+      all.filter(word => if is_match(asked, word) { listed.has(word) } else { model.has(word) })
+    expect all.filter(word => cache.confirms(word)) == model
+    if cache.words_for(text_of(slot)) is some(found) {
+      expect found.sorted() == model.filter(word => is_match(text_of(slot), word))
+    }
+  }
 }

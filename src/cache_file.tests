@@ -510,6 +510,10 @@ type Bought { wanted: Text, listed: List<Text>, at: Moment }
 
 fn covers(broad: Str, narrow: Str) -> Bool { is_match(broad, narrow.bytes) }
 
+fn is_listed_last(answers: [Bought], word: Str) -> Bool {
+  answers.last_where(answer => covers(answer.wanted, word)) is some(last) and last.listed.has(word)
+}
+
 test "over many runs, it pays for and uses just the answers that the model does" (turns: Turns) {
   with_tool(() => {
     var model = List<Bought>()
@@ -537,7 +541,9 @@ test "over many runs, it pays for and uses just the answers that the model does"
       fill =
         fill_of(slot, "--budget {if turn.can_pay { 1 } else { 0 }} --max-age {turn.max_age.limit}")
       expect Peers.asked[requests..] == if pays { [slot] } else { [] }
-      fitting = usable.flat_map(answer => answer.listed.filter(word => covers(slot, word)))
+      fitting = usable
+        .flat_map(answer => answer.listed.filter(word => covers(slot, word)))
+        .filter(word => is_listed_last(usable, word))
       if not usable.any(answer => covers(answer.wanted, slot)) {
         expect fill == "exit 3"
       } else if fitting.is_empty() {
