@@ -8,7 +8,7 @@
 
 ## Rules that must always hold
 1. Every across and down entry in my fill is a word that the service confirmed, even one that I
-   fixed myself.
+   fixed myself. No fill has a word that the latest answer on it left out.
 2. Where two entries cross they share a letter, and my blocks and letters stay as I sketched them.
 3. A word is accepted for a slot only if it has the slot's length and agrees with every fixed letter.
 4. The service never gets more requests than my budget, whatever goes wrong.
@@ -17,7 +17,7 @@
 6. The service is never called faster than its limit, or during a wait that it asked for, by one run
    or by runs that share a file.
 7. I'm never told that a slot has no words, or that my grid has no fill, unless the service's
-   answers show it. They don't if its words give a fill without a repeat.
+   answers show it. They don't if the words that count give a fill without a repeat.
 8. No fill that I'm given has the same word twice, across or down, whether I fixed the entries, the
    search chose them or crossings forced them.
 9. Every word in my fill, and every "no words" or "no fill", rests only on this service's answers
@@ -35,8 +35,6 @@
 - Spaces around a row are ignored, so indenting one doesn't move its squares.
 - Case is ignored. A word from the service is dropped if it has anything but A to Z, or doesn't fit
   the pattern that was asked.
-- A word that one answer lists counts for every slot that it fits, even if another answer left it
-  out.
 - Finding a slot with no words doesn't end the lookups, so that one run reports all such slots.
 - Slots whose lookups went unanswered are listed apart from those with no words.
 - If every slot has words but they can't all agree, or can only by repeating one, the report lists
@@ -85,8 +83,10 @@ With `--cache FILE`:
 - Age runs from an answer's arrival to this run's start, and using an answer doesn't renew it. One
   that's exactly `--max-age` old is still used, but `0s` uses none from earlier runs.
 - An answer that's dated in the future is used if it's no further ahead than `--max-age`.
-- An answer that's too old answers no slot and confirms no word. It's gone for good once a run that
-  it's too old for gets an answer to the same or a broader pattern. Any other answer stays.
+- Which answer arrived last goes by the order they were saved in, even if the clock was set back.
+- An answer that's too old answers no slot, and neither confirms nor withdraws a word. It's gone for
+  good once a run that it's too old for gets an answer to the same or a broader pattern. Any other
+  answer stays.
 - A run frees the space of such answers at its end, by putting a new file in the old one's place. So
   a symbolic link follows it, and a hard link doesn't. If that fails, the run says so and carries on.
 - A run keeps to an earlier run's `Retry-After`, whatever status it came with, and says that it's

@@ -44,6 +44,10 @@ sketch's patterns, and then backtracks, fewest candidates first, on cached answe
 budget is tight it asks for all the slots of a length at once, so **one answered request for each
 length of entry is always enough**.
 
+If answers disagree, the latest wins. Of those that are young enough and whose pattern a word fits,
+the last to arrive decides whether it's a word, for every slot and for fixed entries too. That costs
+no extra request.
+
 A search that keeps meeting dead ends starts again, and then favors the slots that have had the most
 of them. That costs no request, and the same input always gives the same fill.
 
@@ -75,11 +79,10 @@ that aren't banned". A slot that it leaves with nothing is listed under "Only ba
 
 These hold whatever the sketch is and whatever the service does. They rest on Stet's own libraries,
 and don't say that a run ends, or that it can't crash. With `--cache`, what the service "answered"
-or "sent" includes the saved answers that are young enough. The proofs start from what was read from
-the file, and that this is what earlier runs saved is only tested.
+includes the saved answers that are young enough. The proofs start from what was read from the file,
+and that this is what earlier runs saved, in the order it arrived, is only tested.
 
-A word counts as sent if an answer listed it and it fits the pattern that was asked, even if a newer
-answer leaves it out.
+A word "counts" if it's in the last of those answers whose pattern it fits.
 
 **The sketch**
 - Its slots are exactly its runs of two or more white squares, across and down, each once and
@@ -111,9 +114,9 @@ answer leaves it out.
 
 **"The grid has no fill"**
 - It's only said if every way to fill the blanks either repeats an entry, or has one that the
-  service was asked for and never sent, in any answer. So the search never passes over a fill.
+  service was asked for and that doesn't count. So the search never passes over a fill.
 - A slot is listed under "No possible words:" only if the service answered a pattern that covers
-  it, and sent no word that fits it, in any answer.
+  it, and no word that counts fits it.
 - A report without a fill always lists a slot, so the list of dead ends is never empty.
 
 **A ban**
@@ -122,11 +125,11 @@ answer leaves it out.
   only tested.
 - A sketch with a wholly fixed entry that's banned is refused before any lookup, and before the
   cache file is opened.
-- "The grid can't be filled from the words that aren't banned" is only said if that's true, and the
-  service sent a banned word that fits a slot. The grid may have no fill without the ban either.
+- "The grid can't be filled from the words that aren't banned" is only said if that's true, and a
+  banned word counts and fits a slot. The grid may have no fill without the ban either.
 - A ban alone never leads to "The grid has no fill" or "No possible words:".
-- A slot is listed under "Only banned words:" only if it was answered, and every word that was sent
-  for it is banned.
+- A slot is listed under "Only banned words:" only if it was answered, and every word that counts
+  and fits it is banned.
 
 **The output**
 - The grid and entries that are printed are those of the fill that was checked. Apart from `--help`,
@@ -137,7 +140,7 @@ answer leaves it out.
 
 ## What's checked on every run
 
-Before a fill is printed, each entry is checked to be a word that the service sent, that isn't banned
+Before a fill is printed, each entry is checked to be a word that counts, that isn't banned
 and that differs from every other entry, and the sketch's blocks and letters to be unchanged. It's
 proved that no fill skips this check, and that one which passes has a letter in every blank. A fill
 that failed it would crash the run. Crossing entries share a letter because both are read from the

@@ -24,12 +24,12 @@ test "a word that doesn't fit, or isn't all letters, confirms nothing" {
   expect cache.confirms("CAT") and not cache.confirms(each("CATS", "BAT", "C.T"))
 }
 
-test "a pattern gets its words from all of the answers, each once" {
+test "a pattern gets its words from all of the answers, each once, but none that's withdrawn" {
   var cache = Cache.new()
-  cache.store("C..", words("COT CUT"))
+  cache.store("C..", words("COT CUB CUT"))
   cache.store("..T", words("BAT CAT COT"))
-  expect cache.words_for("C..") == words("COT CUT CAT")
-  expect cache.words_for("..T") == words("COT CUT BAT CAT")
+  expect cache.words_for("C..") == words("COT CUB CAT")
+  expect cache.words_for("..T") == words("COT BAT CAT")
   expect cache.words_for("B..") is none
 }
 

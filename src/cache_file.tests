@@ -275,22 +275,23 @@ test "age runs from an answer's arrival to the run's start" {
 }
 
 test "only a broader answer replaces an old one, and none replaces a young one" {
-  (second, options, kept) = each(
-    ("C..", "--max-age 1s", false),
-    ("CAB", "--max-age 1s", true),
-    (".AB", "--max-age 1s", true),
-    ("C..", "", true),
+  (second, options, kept, cat) = each(
+    ("C..", "--max-age 1s", false, "exit 1"),
+    ("CAB", "--max-age 1s", true, "CAT"),
+    (".AB", "--max-age 1s", true, "CAT"),
+    ("C..", "", true, "exit 1"),
   )
   with_tool(() => {
     _ = crossfill("CA.")
     Peers.entries = []
     wait(2s)
-    expect fill_of(second, "--budget 1 {options}") == if options == "" { "CAB" } else { "exit 1" }
-    expect fill_of("CAB", "--budget 0") == if kept { "CAB" } else { "exit 1" }
+    expect fill_of(second, "--budget 1 {options}") == "exit 1"
+    expect fill_of("CAB", "--budget 0") == "exit 1" and fill_of("CAT", "--budget 0") == cat
+    expect read_file_bytes("saved") is some(saved) and saved.contains("CAT") == kept
   })
 }
 
-test "a run's own answer isn't replaced by a broader one, even with 0s" {
+test "a run's own answer is overruled by a broader one but not replaced, even with 0s" {
   with_tool(() => {
     _ = crossfill("CA.")
     write_file("sketch", "CA.#D..#.O.")
@@ -298,8 +299,9 @@ test "a run's own answer isn't replaced by a broader one, even with 0s" {
     run = start_command("sketch --cache saved --budget 6 --max-age 0s")
     expect becomes_true(5s, () => Peers.asked.size == 2)
     Peers.entries = words("cot dog")
-    expect run.wait_for_exit(1m) == 0 and Peers.asked[1] == "CA." and Peers.asked.last() == "..."
-    expect fill_of("CAB", "--budget 0") == "CAB"
+    expect run.wait_for_exit(1m) == 1 and Peers.asked[1] == "CA." and Peers.asked.last() == "..."
+    expect fill_of("CAB", "--budget 0") == "exit 1"
+    expect read_file_bytes("saved") is some(saved) and saved.contains("CAB")
   })
 }
 
@@ -311,6 +313,18 @@ test "setting the clock back a little costs nothing, but a date far ahead isn't 
     expect fill_of("CA.", "--budget 0 --max-age 0s") == "exit 3"
     move_clock(-8760h)
     expect fill_of("CA.", "--budget 0") == "exit 3"
+  })
+}
+
+test "the last answer to arrive decides even if it's dated earlier, unless it's too old" {
+  with_tool(() => {
+    _ = crossfill("C..")
+    move_clock(-1h)
+    Peers.entries = words("cat")
+    _ = crossfill("CA.", "--budget 1 --max-age 0s")
+    move_clock(1h)
+    expect fill_of("CAB", "--budget 0") == "exit 1"
+    expect fill_of("CAB", "--budget 0 --max-age 30m") == "CAB"
   })
 }
 

@@ -6,7 +6,7 @@ import ./cache_file { CacheFile, NotSaved }
 import ./candidates { Candidates }
 import ./grid { Grid, Slot }
 import ./history { Earlier }
-import ./lookups { Limits, Stop, was_answered, was_sent }
+import ./lookups { Limits, Stop, was_answered, is_listed }
 import ./pattern { agrees, fits, is_word }
 import ./search { has_dead_end }
 import ./service { Service }
@@ -56,10 +56,10 @@ pub fn attempt(
 
   claim if lookups.gather failed NotSaved { .. } { fails NotSaved { .. } }
 
-  // Every entry is a word that the service sent, and the sketch's own squares haven't changed.
+  // Every entry is listed in the last answer on it, and the sketch's own squares haven't changed.
   claim if succeeds and result.outcome is :filled(letters) {
     agrees(puzzle.letters, letters)
-      and every slot in puzzle.slots { was_sent(earlier, slot.read(letters)) }
+      and every slot in puzzle.slots { is_listed(earlier, slot.read(letters)) }
   }
 
   // No two entries are the same word.
@@ -76,30 +76,32 @@ pub fn attempt(
     every slot in puzzle.slots { not banned.has(slot.entry_in(letters)) }
   }
 
-  // A slot is only said to have just banned words if that's all that the service sent for it.
+  // A slot is only said to have just banned words if that's all that the service lists for it.
   claim if succeeds and result.outcome is :lacks_words(_, only_banned, _) {
     every slot in only_banned {
       was_answered(earlier, slot.entry_in(puzzle.letters)) and every word: List<u8> {
         if is_word(word)
             and agrees(slot.entry_in(puzzle.letters), word)
-            and was_sent(earlier, word) {
+            and is_listed(earlier, word) {
           banned.has(word)
         }
       }
     }
   }
 
-  // The ban is only blamed if it has a word that the service sent, and that fits a slot.
+  // The ban is only blamed if it has a word that the service lists, and that fits a slot.
   claim if succeeds and result.outcome.rests_on_ban() {
-    any word in banned { was_sent(earlier, word) and fits_a_slot(puzzle, word) }
+    any word in banned { is_listed(earlier, word) and fits_a_slot(puzzle, word) }
   }
 
-  // A slot is only called wordless if the service answered a pattern that takes it in, and sent no
-  // word for it in any answer.
+  // A slot is only called wordless if the service answered a pattern that takes it in, and lists no
+  // word for it.
   claim if succeeds and result.outcome is :lacks_words(wordless, _, _) {
     every slot in wordless {
       was_answered(earlier, slot.read(puzzle.letters)) and every word: List<u8> {
-        if is_word(word) and agrees(slot.read(puzzle.letters), word) { not was_sent(earlier, word) }
+        if is_word(word) and agrees(slot.read(puzzle.letters), word) {
+          not is_listed(earlier, word)
+        }
       }
     }
   }
@@ -108,14 +110,14 @@ pub fn attempt(
   claim if succeeds and result.outcome is :filled(letters) { puzzle.is_completed_by(letters) }
 
   // If everything was answered and there's no fill, then however the grid is completed without a
-  // repeat, one of its entries is a word that the service was asked for, and never sent. Only an
+  // repeat, one of its entries is a word that the service was asked for, and doesn't list. Only an
   // outcome that rests on the ban may count a banned word too.
   claim if succeeds and result.stop is :all_answered and result.outcome is not :filled(_) {
     every letters: List<u8> {
       if puzzle.is_completed_by(letters) {
         any slot in puzzle.slots {
           entry = slot.entry_in(letters)
-          (was_answered(earlier, entry) and not was_sent(earlier, entry))
+          (was_answered(earlier, entry) and not is_listed(earlier, entry))
             or (result.outcome.rests_on_ban() and banned.has(entry))
         }
       }
@@ -290,8 +292,8 @@ fn solve(puzzle: Grid, banned: Banned, cache: Cache) -> Outcome {
 
 // Whether the answers show that any other word that fits the pattern is banned.
 spec fn has_only_or_banned(cache: Cache, banned: Banned, words: [List<u8>], wanted: [u8]) -> Bool {
-  cache.knows(wanted) and every word in cache.words {
-    if agrees(wanted, word) { words.has(word) or banned.has(word) }
+  cache.knows(wanted) and every word: List<u8> {
+    if cache.confirms(word) and agrees(wanted, word) { words.has(word) or banned.has(word) }
   }
 }
 

@@ -110,13 +110,16 @@ pub spec fn is_cache_of(cache: Cache, answers: [Answer], limit: AgeLimit) -> Boo
       == any answer in answers { limit.allows(answer) and agrees(answer.asked, wanted) }
   })
     and every word: List<u8> {
-      cache.confirms(word) == any answer in answers {
-        limit.allows(answer)
-          and answer.words.has(word)
-          and agrees(answer.asked, word)
-          and is_word(word)
-      }
+      cache.confirms(word) == (is_listed_last(answers, limit, word) and is_word(word))
     }
+}
+
+// Whether the word is in the last of the answers that are young enough and whose pattern it fits.
+// That goes by their order and not their dates, since the clock may have been set back.
+pub spec fn is_listed_last(answers: [Answer], limit: AgeLimit, word: [u8]) -> Bool {
+  answer = answers.last() else return false
+  if limit.allows(answer) and agrees(answer.asked, word) { return answer.words.has(word) }
+  is_listed_last(answers[..answers.size - 1], limit, word)
 }
 
 fn cache_of(answers: [Answer], limit: AgeLimit) -> Cache {

@@ -29,12 +29,20 @@ pub spec fn was_answered(earlier: Earlier, wanted: [u8]) -> Bool {
     }
 }
 
-// Whether the service listed this word in its answer to a pattern that the word fits.
-pub spec fn was_sent(earlier: Earlier, word: [u8]) -> Bool {
-  earlier.cache.confirms(word)
-    or any Service.ask(_, asked, _) returned reply {
-      agrees(asked, word) and reply is :words(words, _) and words.has(word)
+// Whether this word is in the last answer to a pattern that it fits, in this run or an earlier one.
+pub spec fn is_listed(earlier: Earlier, word: [u8]) -> Bool {
+  verdicts_on(word).last() else earlier.cache.confirms(word)
+}
+
+// For each of this run's answers to a pattern that the word fits, whether it has the word.
+spec fn verdicts_on(word: [u8]) -> List<Bool> {
+  exchange.calls.flat_map(call => {
+    if call.result is some(past) and past.reply is :words(words, _) and agrees(past.asked, word) {
+      [words.has(word)]
+    } else {
+      []
     }
+  })
 }
 
 // Asks until every one of the patterns has an answer, or no more can be asked.
@@ -75,7 +83,7 @@ pub fn gather(
   // The cache has no word but the service's, and leaves out none that can go in a grid.
   claim if succeeds {
     every word: List<u8> {
-      result.cache.confirms(word) == (was_sent(earlier, word) and is_word(word))
+      result.cache.confirms(word) == (is_listed(earlier, word) and is_word(word))
     }
   }
 
@@ -104,7 +112,7 @@ pub fn gather(
     invariant every wanted in patterns { waiting.has(wanted) or cache.knows(wanted) }
     invariant every wanted: List<u8> { cache.knows(wanted) == was_answered(earlier, wanted) }
     invariant every word: List<u8> {
-      cache.confirms(word) == (was_sent(earlier, word) and is_word(word))
+      cache.confirms(word) == (is_listed(earlier, word) and is_word(word))
     }
 
     invariant requests <= limits.budget
@@ -121,7 +129,7 @@ pub fn gather(
     pace.wait_for_turn()
     wanted = plan.next_lookup(waiting, limits.budget - requests)
     requests += 1
-    Exchange { reply, end } = exchange(dictionary, wanted, edit file)
+    Exchange { reply, end, .. } = exchange(dictionary, wanted, edit file)
     match reply {
       :words(words, wait) => {
         cache.store(wanted, words)
@@ -145,15 +153,17 @@ pub fn gather(
   Gathered { cache, requests, stop: :all_answered }
 }
 
-// A reply, and a time by which it had arrived.
-type Exchange { reply: Reply, end: MonotonicTime }
+// A pattern, its reply, and a time by which that had arrived.
+type Exchange { asked: ProofOnly<List<u8>>, reply: Reply, end: MonotonicTime }
 
 fn exchange(dictionary: Service, wanted: [u8], edit file: CacheFile?) -> Exchange {
   proved require is_pattern(wanted)
   claim Service.ask.calls.size <= 1 and web.Http.send.calls.size <= 1
   claim (file is none) == (old file is none)
   claim if succeeds {
-    Service.ask(_, wanted, _) returned result.reply and last read_clock() returned result.end
+    result.asked == wanted
+      and Service.ask(_, wanted, _) returned result.reply
+      and last read_clock() returned result.end
   }
 
   claim after Service.ask(_, _, _) returned _ { read_clock called }
@@ -168,7 +178,7 @@ fn exchange(dictionary: Service, wanted: [u8], edit file: CacheFile?) -> Exchang
   reply = dictionary.ask(wanted, wait => if edit file is some(saved) { saved.save_wait(wait) })
   end = read_clock()
   if edit file is some(saved) { saved.save_reply(wanted, reply) }
-  Exchange { reply, end }
+  Exchange { asked: proof_only(wanted), reply, end }
 }
 
 spec fn ends_so_far() -> List<MonotonicTime> {
