@@ -2,9 +2,9 @@
 import json
 import tasks
 import server/scenarios {
-  Behavior, CommandResult, FakeResponse, PeerRequest, Peers, becomes_true, main_host, move_clock,
-  peer_address, read_file_bytes, run_command, set_disk_fault, set_peer, set_peer_behavior,
-  start_command, wait, write_file,
+  Behavior, CommandResult, FakeResponse, HostProcess, PeerRequest, Peers, becomes_true, main_host,
+  move_clock, peer_address, read_file_bytes, run_command, set_disk_fault, set_peer,
+  set_peer_behavior, start_command, wait, write_file,
 }
 import ./helpers { Letter, is_match, three_letter_words, words }
 import ./main
@@ -402,6 +402,22 @@ test "a wait is kept even if the run is killed while the answer is still arrivin
     _ = run.wait_for_exit(1s)
     set_peer_behavior("dictionary", Behavior {})
     expect fill_of("CA.") == "CAB" and Peers.asked.size == 2 and last_gap() >= 90s
+  })
+}
+
+// Starts a run that may wait for too long to sit out.
+fn start_on(sketch: Str, options: Str = "--budget 10") -> HostProcess {
+  start_command("--cache saved {options}", piped_input: sketch.bytes)
+}
+
+test "a mistaken wait ends the run at once, and doesn't hold up the next" {
+  Peers.entries = words("cab cots")
+  Peers.script = [FakeResponse {}, asking_to_wait(429, 1799280000)]
+  with_tool(() => {
+    run = start_on("CA.#CO..")
+    expect run.wait_for_exit(2s) == 4 and Peers.asked == ["CA.", "CO.."]
+    expect run.stdout().ends_with("Not answered:\n  2 across: CO..\n")
+    expect fill_of("CA.#CO..") == "CAB#COTS" and Peers.asked[2..] == ["CO.."] and last_gap() < 2s
   })
 }
 
