@@ -1,6 +1,7 @@
 // These tests run the real main several times on one cache file, against a fake service.
 import json
 import tasks
+import time
 import server/scenarios {
   Behavior, CommandResult, FakeResponse, HostProcess, PeerRequest, Peers, becomes_true, main_host,
   move_clock, peer_address, read_file_bytes, run_command, set_disk_fault, set_peer,
@@ -418,6 +419,69 @@ test "a mistaken wait ends the run at once, and doesn't hold up the next" {
     expect run.wait_for_exit(2s) == 4 and Peers.asked == ["CA.", "CO.."]
     expect run.stdout().ends_with("Not answered:\n  2 across: CO..\n")
     expect fill_of("CA.#CO..") == "CAB#COTS" and Peers.asked[2..] == ["CO.."] and last_gap() < 2s
+  })
+}
+
+const mistake = "crossfill: the service asked for a wait of more than 31 days, which is a mistake"
+
+// It asks in seconds in one case, and by a date in the other.
+fn asking_either_way(status: Int, seconds: Int) -> FakeResponse {
+  if each(true, false) { return asking_to_wait(status, seconds) }
+  now = Clock.now()
+  retry_at = time.format_http(now + 1s * seconds)
+  FakeResponse { status, headers: [("date", time.format_http(now)), ("retry-after", retry_at)] }
+}
+
+test "a wait of 31 days is sat out, by this run or the next" {
+  Peers.script = [asking_either_way(each(200, 429, 503), 2678400)]
+  with_tool(() => {
+    if each(true, false) { expect fill_of("CA.#..", "--budget 1") == "exit 3" }
+    run = start_on("CA.#..")
+    expect run.wait_for_exit(745h) == 0 and not run.stderr().contains(mistake)
+    expect 744h <= Peers.times[1] - Peers.times[0] < 744h + 1s
+  })
+}
+
+test "any longer wait is a failed service, whatever it came with and whatever budget is left" {
+  status = each(200, 202, 403, 429, 503)
+  Peers.script = [asking_either_way(status, each(2678401, 200_000_000_000))]
+  with_tool(() => {
+    run = start_on("CA.#..", "--budget {each(1, 10)}")
+    expect run.wait_for_exit(1s) == 4 and Peers.asked == ["CA."]
+    expect run.stderr().lines().count(line => line == mistake) == 1
+    expect fill_of("CA.", "--budget 0") == if status == 200 { "CAB" } else { "exit 3" }
+
+    // Less than 31 days may be left of it by now. Its request still counts against the rate.
+    wait(2s)
+    expect crossfill("..", "--budget 1 --per 4s").stderr == "crossfill: used 1 of 1 request\n"
+    expect 4s <= last_gap() < 5s
+  })
+}
+
+test "a mistaken wait that comes with the last answer doesn't spoil the run" {
+  retry_after: Text = each("2678401", "9".repeat(40))
+  Peers.script = [FakeResponse { headers: [("retry-after", retry_after)] }]
+  (sketch, exit_code, first_line) = each(("CA.", 0, "CAB"), ("Q..", 1, "The grid has no fill."))
+  with_tool(() => {
+    run = crossfill(sketch)
+    expect run.exit_code == exit_code and run.stdout.lines()[0] == first_line
+    expect run.stderr.lines() == [mistake, "crossfill: used 1 of 10 requests"]
+  })
+}
+
+test "a mistaken wait that a killed run left in the file isn't kept to" {
+  with_tool(() => {
+    set_peer_behavior("dictionary", Behavior {
+      headers: [("retry-after", "1799280000")],
+      send_duration: 20s,
+    })
+
+    run = start_on("CA.")
+    wait(15s)
+    run.signal(:kill)
+    _ = run.wait_for_exit(1s)
+    set_peer_behavior("dictionary", Behavior {})
+    expect start_on("CA.").wait_for_exit(1s) == 0 and Peers.asked.size == 2
   })
 }
 

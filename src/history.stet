@@ -76,10 +76,13 @@ pub fn History.recall(self, limit: AgeLimit, now: MonotonicTime) -> Earlier {
   claim is_cache_of(result.cache, @answers, limit)
   claim result.ends.is_sorted() and result.ends.size == @requests.size
 
-  // Unless the clock has been set back, each request and the wait keep their place in time.
+  // Whatever the file says, it holds a run up for 31 days at most, and not at all by a longer wait.
+  claim result.paused_until <= now + if @wait <= 24h * 31 { 24h * 31 } else { 0s }
+
+  // Unless the clock has been set back, each request and any other wait keep their place in time.
   claim if @requests.is_sorted() and every at in @requests { at <= limit.opened } {
     (every i in 0..@requests.size { result.ends[i] == now - (limit.opened - @requests[i]) })
-      and if @requests.last() is some(at) {
+      and if @requests.last() is some(at) and @wait <= 24h * 31 {
         result.paused_until == now - (limit.opened - at) + @wait
       }
   }

@@ -77,6 +77,12 @@ pub fn gather(
     every exchange(_, _, _) returned past { past.reply is not :refused(_, _) }
   }
 
+  // So is one that brings a wait of more than 31 days, which is never sat out. If a pattern is then
+  // unanswered, it's the service that failed, even if the budget is spent too.
+  claim before exchange(_, _, _) { not was_told_to_wait_too_long() }
+  claim before Pace.wait_for_turn(_) { not was_told_to_wait_too_long() }
+  claim if succeeds and was_told_to_wait_too_long() { result.stop is not :budget_spent }
+
   // Nothing is asked that an earlier answer covers.
   claim before Service.ask(_, wanted, _) { not was_answered(earlier, wanted) }
 
@@ -179,6 +185,10 @@ fn exchange(dictionary: Service, wanted: [u8], edit file: CacheFile?) -> Exchang
   end = read_clock()
   if edit file is some(saved) { saved.save_reply(wanted, reply) }
   Exchange { asked: proof_only(wanted), reply, end }
+}
+
+spec fn was_told_to_wait_too_long() -> Bool {
+  any exchange(_, _, _) returned past { past.reply.wait() > 24h * 31 }
 }
 
 spec fn ends_so_far() -> List<MonotonicTime> {
