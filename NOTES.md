@@ -14,8 +14,8 @@
 4. The service never gets more requests than my budget, whatever goes wrong.
 5. I never pay again for a pattern that has been answered in this run. However a run ends, I never
    pay again for an answer that it saved, until that answer is too old.
-6. The service is never called faster than its limit, or during a wait that it asked for, by one run
-   or by runs that share a file.
+6. The service is never called faster than its limit, or during a wait of 31 days or less that it
+   asked for, by one run or by runs that share a file.
 7. I'm never told that a slot has no words, or that my grid has no fill, unless the service's
    answers show it. They don't if the words that count give a fill without a repeat.
 8. No fill that I'm given has the same word twice, across or down, whether I fixed the entries, the
@@ -50,7 +50,9 @@
   `Retry-After` says if that's longer, even if the response's body broke off. A date there goes by
   the response's `Date` header, or by the local clock if it has none.
 - A `Retry-After` that comes with an answer delays the next lookup too. If a response has several,
-  only the first is read. A wait is sat out however long it is.
+  only the first is read.
+- After a mistaken wait of over 31 days, an unanswered slot means exit 4 even if the budget is spent
+  too. That request still counts against the rate limit.
 - A 429 is retried until the budget is spent. A 408, a 5xx, an unreadable answer, a failed
   connection or 30 s of silence is retried too, but the fourth of those since the last answer ends
   the run. An answer that keeps coming may take any time.
@@ -90,7 +92,8 @@ With `--cache FILE`:
 - A run frees the space of such answers at its end, by putting a new file in the old one's place. So
   a symbolic link follows it, and a hard link doesn't. If that fails, the run says so and carries on.
 - A run keeps to an earlier run's `Retry-After`, whatever status it came with, and says that it's
-  waiting. The command's own growing wait after a failure starts afresh in each run.
+  waiting. It silently ignores one that was for over 31 days, however little of it is left. The
+  command's own growing wait after a failure starts afresh in each run.
 - Earlier runs' requests count against this run's `--rate` and `--per`, but not its budget. One that
   a kill cut off counts from when it was sent, or a moment later. `--max-age` affects neither waits
   nor counts, and a run that needs no request never waits.

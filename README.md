@@ -37,6 +37,10 @@ cache failed.
 The service has to answer `GET /words?pattern=C.T` with all of its words that fit, as in
 `{"words": ["cat", "cot"]}`. It can refuse with 429 or 503, and a `Retry-After` header.
 
+A wait of up to **31 days** is sat out. A longer one, in seconds or as a date, is taken for a
+mistake. The run says so, keeps any answer that came with it and sends nothing more, so it exits with
+4 if a slot is still unanswered. Later runs don't keep to such a wait.
+
 ## How it spends the budget
 
 An answer also serves every narrower pattern, so `C..` answers `C.T`. The command first looks up the
@@ -95,6 +99,8 @@ A word "counts" if it's in the last of those answers whose pattern it fits.
 - No pattern is asked once it, or a broader one, has been answered.
 - A word only comes from the list in a 200, and none there that fits and is all letters is lost.
 - A status other than 200, 408, 429 or 5xx ends the lookups, whatever becomes of the body.
+- So does a wait of over 31 days that was read from a `Retry-After`. The run doesn't sit it out, or
+  put a slot that's left unanswered down to the budget.
 - The pattern check accepts a word exactly when it has the pattern's length and fixed letters.
 - When a request starts, fewer than `--rate` others have ended in the last `--per`, and every wait
   that was read from a `Retry-After` is over, even one that came with an answer. That's by this
@@ -107,7 +113,7 @@ A word "counts" if it's in the last of those answers whose pattern it fits.
 - A file is only used if it's marked as belonging to this service's address.
 - The rule on `--rate` and waits also counts the file's requests and its last wait, by their saved
   dates. Dates that are out of order or in the future, as when the clock is set back, are only
-  tested.
+  tested. A saved wait of over 31 days is the exception, and never holds a run up.
 - The step that saves a request succeeds before it's sent, and the one that saves a reply before the
   next request or the search. If one fails, nothing more is sent, no report is printed, and the exit
   code is 5. What those steps write is only tested.

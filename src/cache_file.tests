@@ -422,7 +422,7 @@ test "a mistaken wait ends the run at once, and doesn't hold up the next" {
   })
 }
 
-const mistake = "crossfill: the service asked for a wait of more than 31 days, which is a mistake"
+const mistake = "crossfill: the service asked for a wait of over 31 days, which is a mistake"
 
 // It asks in seconds in one case, and by a date in the other.
 fn asking_either_way(status: Int, seconds: Int) -> FakeResponse {

@@ -1,6 +1,7 @@
 // What the runs that share a cache file have learned, and what a new run can use of it.
 import bytes { Bytes }
 import ./cache { Cache }
+import ./pace { is_mistaken }
 import ./pattern { agrees, is_word }
 
 pub data Answer { asked: List<u8>, words: List<List<u8>>, arrived: Moment }
@@ -29,7 +30,7 @@ pub Event is Bytes { is_saved = true }
 
 pub fn History.apply(edit self, take event: Event) {
   match take event {
-    // A request is only sent once the wait is over.
+    // A request is only sent once the wait is over, or if it was a mistake.
     :sending(by) => {
       @requests.push(by)
       @wait = 0s
@@ -88,7 +89,8 @@ pub fn History.recall(self, limit: AgeLimit, now: MonotonicTime) -> Earlier {
   }
 
   ends = in_order(@requests.map(at => min(now, now - (limit.opened - at))))
-  Earlier { cache: cache_of(@answers, limit), ends, paused_until: (ends.last() else now) + @wait }
+  wait = if is_mistaken(@wait) { 0s } else { @wait }
+  Earlier { cache: cache_of(@answers, limit), ends, paused_until: (ends.last() else now) + wait }
 }
 
 // Whatever the clock said at the time, each request had ended before the next one did.

@@ -6,7 +6,7 @@ import web
 import ./cache { Cache }
 import ./cache_file { CacheFile, NotSaved }
 import ./history { Earlier }
-import ./pace { Pace, count_recent, read_clock }
+import ./pace { Pace, count_recent, is_mistaken, longest_wait_days, read_clock }
 import ./pattern { agrees, fits, is_pattern, is_word }
 import ./plan
 import ./service { Reply, Service }
@@ -121,6 +121,7 @@ pub fn gather(
       cache.confirms(word) == (is_listed(earlier, word) and is_word(word))
     }
 
+    invariant waiting.is_empty() or not was_told_to_wait_too_long()
     invariant requests <= limits.budget
     invariant requests == Service.ask.calls.size and web.Http.send.calls.size <= requests
     invariant pace.paused_until >= earlier.paused_until and (file is none) == (old file is none)
@@ -136,6 +137,7 @@ pub fn gather(
     wanted = plan.next_lookup(waiting, limits.budget - requests)
     requests += 1
     Exchange { reply, end, .. } = exchange(dictionary, wanted, edit file)
+    if is_mistaken(reply.wait()) { explain_mistaken_wait() }
     match reply {
       :words(words, wait) => {
         cache.store(wanted, words)
@@ -151,6 +153,10 @@ pub fn gather(
         }
       }
       :refused(why, _) => return Gathered { cache, requests, stop: :service_failed(why) }
+    }
+
+    if is_mistaken(reply.wait()) and not waiting.is_empty() {
+      return Gathered { cache, requests, stop: :service_failed("its Retry-After is too long") }
     }
 
     pace.count_request(end, pause: setbacks.delay)
@@ -211,4 +217,10 @@ fn Setbacks.explain_delay(self) {
   } else if @delay > 0s {
     Log.line("crossfill: waiting {@delay}, as the service asked")
   }
+}
+
+fn explain_mistaken_wait() {
+  Log.line(
+    "crossfill: the service asked for a wait of over {longest_wait_days} days, which is a mistake"
+  )
 }

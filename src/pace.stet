@@ -6,6 +6,8 @@
 import rate_limit { Window, WindowLimit, micros_of }
 import tasks
 
+pub const longest_wait_days = 31
+
 // `ends` has the time at which each request so far ended.
 pub type Pace {
   pub readonly limit: WindowLimit,
@@ -26,6 +28,10 @@ pub type Pace {
 pub spec fn count_recent(ends: [MonotonicTime], now: MonotonicTime, limit: WindowLimit) -> Int {
   ends.count(end => now - end < limit.per)
 }
+
+// No service means to be left alone for this long. It may have sent a Unix time in place of
+// seconds.
+pub fn is_mistaken(wait: Duration) -> Bool { wait > 24h * longest_wait_days }
 
 // Claims name this and not `Clock.monotonic`, which the HTTP client reads too.
 pub fn read_clock() -> MonotonicTime { Clock.monotonic() }
