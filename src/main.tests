@@ -264,6 +264,23 @@ test "bad input costs no requests" {
   })
 }
 
+test "rows that aren't indented alike are bad input" {
+  complaint = "crossfill: row 2 doesn't begin with the same spaces and tabs as the first row\n"
+  with_tool(() => {
+    expect run_command("--budget 10", input: each(" A.\n.# \n IN", " AT\n.."))
+      == CommandResult { exit_code: 2, stderr: complaint }
+    expect Peers.asked.is_empty()
+  })
+}
+
+test "a whole sketch may be indented, and spaces after a row are ignored" {
+  Peers.entries = words("an at no to")
+  with_tool(() => {
+    run = run_command("--budget 10", input: each("  AT\n  ..", "AT  \n.."))
+    expect (run.exit_code, picture_in(run)) == (0, "AT\nNO")
+  })
+}
+
 test "a sketch that has an entry twice is bad input" {
   (sketch, complaint) = each(
     ("CAT\nA#.\nT..", "1 across and 1 down are both CAT"),
