@@ -42,6 +42,39 @@ test "a grid is refused exactly when two wholly fixed entries are the same" (row
   expect not has_repeat(sketch)
 }
 
+table Margin | text: Str {
+  nothing    | ""
+  space      | " "
+  tab        | "\t"
+  both       | " \t"
+  swapped    | "\t "
+}
+
+// A row has the usual margin unless it's given an odd one.
+test "every square stays in its column, or else the first row that's out of line is named" (
+  rows: SmallSketch,
+  usual: Margin,
+  odd: [Margin?; 3],
+  after: [Margin; 3],
+  above: Margin?,
+) {
+  plain = sketch_of(rows)
+  margins = odd.map(margin => margin else usual)
+  var sketch = if above is some(margin) { "{margin.text}\n" } else { "" }
+  for y, row in plain.lines() { sketch.add("{margins[y].text}{row}{after[y].text}\n") }
+  if margins.find_where(margin => margin != margins[0]) is some(y) {
+    expect reading_of(sketch).starts_with("row {y + 1} doesn't begin with the same spaces and tabs")
+  } else {
+    expect reading_of(sketch) == reading_of(plain)
+  }
+}
+
+// The grid's rows, or else the complaint.
+fn reading_of(sketch: Str) -> Text {
+  grid = parse(sketch) catch problem { return problem.message() }
+  grid.letters.chunks(grid.width).map(row => row.utf8_lossy()).join("\n")
+}
+
 type Side = Int where 1 <= it <= 5
 
 // Each white square gets a letter of its own, so that a slot's letters say which squares it has.
