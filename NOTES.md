@@ -9,7 +9,8 @@
 ## Rules that must always hold
 1. Every across and down entry in my fill is a word that the service confirmed, even one that I
    fixed myself. No fill has a word that the latest answer on it left out.
-2. Where two entries cross they share a letter, and my blocks and letters stay as I sketched them.
+2. Where two entries cross they share a letter, and my blocks and letters stay as I sketched them,
+   in the columns where I typed them.
 3. A word is accepted for a slot only if it has the slot's length and agrees with every fixed letter.
 4. The service never gets more requests than my budget, whatever goes wrong.
 5. I never pay again for a pattern that has been answered in this run. However a run ends, I never
@@ -32,7 +33,9 @@
 - So is a sketch in which two wholly fixed entries are the same, if nothing else is wrong with it.
   Going by number, with across before down, the complaint names the first entry that repeats an
   earlier one, after that earlier one: "1 across and 2 across are both CAT".
-- Spaces around a row are ignored, so indenting one doesn't move its squares.
+- The complaint about indents names the first row whose spaces and tabs differ from the first row's.
+  It comes after those about any row's characters or length, and before all others. Blank lines above
+  and below the grid are ignored, and aren't counted as rows.
 - Case is ignored. A word from the service is dropped if it has anything but A to Z, or doesn't fit
   the pattern that was asked.
 - Finding a slot with no words doesn't end the lookups, so that one run reports all such slots.

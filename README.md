@@ -11,8 +11,9 @@ possible words.
     DICTIONARY_URL=http://127.0.0.1:8080 out/crossfill --budget 10 examples/sketch.txt
 
 A sketch has a line for each row, with letters A to Z, `.` for a blank and `#` for a block. With no
-file, it's read from standard input. No two of its fixed entries may be the same. The fill is
-printed with a list of its entries.
+file, it's read from standard input. Every row must begin with the same spaces and tabs as the first,
+and spaces after a row are ignored. No two of its fixed entries may be the same. The fill is printed
+with a list of its entries.
 
     SCENT        SCENT
     .....        CANOE
@@ -154,7 +155,8 @@ same square.
 
 ## What's only tested
 
-- Splitting a sketch into rows, and which sketches are refused, as for having an entry twice.
+- Splitting a sketch into rows, and which sketches are refused, as for uneven indents or for having
+  an entry twice.
 - Splitting `--ban`'s lists into words and ignoring their case. The proofs and the check on each
   fill start from those words.
 - Which `--ban` lists are refused, which banned entry is named, and that banned words are saved too.

@@ -130,6 +130,7 @@ pub type Problem =
   | no_slots
   | bad_square(row: Int, column: Int)
   | uneven_row(row: Int)
+  | shifted_row(row: Int)
   | lone_square(row: Int, column: Int)
   | repeated_entry(earlier: Text, later: Text, word: Text)
 
@@ -138,6 +139,7 @@ pub fn Problem.message(self) -> Text {
     :no_slots => "the grid has no entries"
     :bad_square(row, column) => "row {row}, column {column}: expected a letter A to Z, . or #"
     :uneven_row(row) => "row {row} isn't as long as the first row"
+    :shifted_row(row) => "row {row} doesn't begin with the same spaces and tabs as the first row"
     :lone_square(row, column) => "row {row}, column {column}: this square is in no entry"
     :repeated_entry(earlier, later, word) => "{earlier} and {later} are both {word}"
   }
@@ -145,6 +147,13 @@ pub fn Problem.message(self) -> Text {
 
 fn rows_of(sketch: Str) -> List<Text> {
   sketch.trim_prefix("\u{feff}").trim().lines().map(line => line.trim().upper_ascii())
+}
+
+// The spaces and tabs ahead of each row's first square.
+fn indents_of(sketch: Str) -> List<List<u8>> {
+  sketch.lines().filter(line => not line.trim().is_empty()).map(line => {
+    line.bytes[..line.size - line.trim_start().size].filter(byte => byte is ' ' | '\t')
+  })
 }
 
 // Reads a sketch, which has a line for each row.
@@ -165,6 +174,12 @@ pub fn parse(sketch: Str) -> Grid {
 
     if row.size != width { fail Problem.uneven_row(row: index + 1) }
     letters.extend(row)
+  }
+
+  // A space may have been meant as a blank, and then trimming it has moved the row's squares.
+  indents = indents_of(sketch)
+  if indents.find_where(indent => indent != indents[0]) is some(index) {
+    fail Problem.shifted_row(row: index + 1)
   }
 
   slots = find_slots(letters, width)

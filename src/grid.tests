@@ -9,7 +9,7 @@ test "slots are numbered as in a newspaper" {
     == ["1 across CA.", "1 down C.B", "2 down ...", "3 across ..", "4 down .T", "5 across B..T"]
 }
 
-test "spaces around rows, CR LF and a byte-order mark are ignored" {
+test "an even indent, spaces after rows, CR LF and a byte-order mark are ignored" {
   expect parse("\u{feff}\r\n  AB \r\n  .#\r\n\r\n").describe() == ["1 across AB", "1 down A."]
 }
 
@@ -40,6 +40,14 @@ test "a grid is refused exactly when two wholly fixed entries are the same" (row
   }
 
   expect not has_repeat(sketch)
+}
+
+test "a shifted row is named after bad characters and lengths, but before anything else" {
+  expect parse(" ..\n..\n .?") fails Problem.bad_square(row: 3, column: 2)
+  expect parse(" ..\n..\n ...") fails Problem.uneven_row(row: 3)
+  expect parse(
+    each(" ..#\n##.", "AB\n AB", " ##\n##", "\u{feff}\r\n \r\n ..\r\n..")
+  ) fails Problem.shifted_row(row: 2)
 }
 
 table Margin | text: Str {
