@@ -2,6 +2,7 @@
 import json
 import server/scenarios {
   CommandResult, FakeResponse, PeerRequest, Peers, checkpoint, peer_address, run_command, set_peer,
+  start_command, wait,
 }
 import ./helpers {
   SmallSketch, SmallWord, dictionary_of, has_fill, is_fill_of, is_match, sketch_of,
@@ -237,6 +238,19 @@ test "--rate and --per set the pace" {
     _ = run_command("--budget 3 --rate 2 --per 10s", input: "..#...#....")
     expect Peers.times[1] - Peers.times[0] < 1s and 10s <= Peers.times[2] - Peers.times[0] < 12s
     expect run_command("ring --budget 9 --rate 2147483647 --per 8784h").exit_code == 0
+  })
+}
+
+test "a wait of more than 5 s for the rate limit is announced before it begins" {
+  Peers.entries = words("cab cot cut")
+  seconds = each(2, 5, 6, 8, 86400)
+  notice: Text = if seconds > 5 { "crossfill: waiting {seconds}s for the rate limit\n" } else { "" }
+  with_tool(() => {
+    run = start_command("--budget 6 --rate 2 --per {seconds}s", piped_input: "CA.#CO.#CU.".bytes)
+    wait(1s)
+    expect Peers.asked.size == 2 and run.stderr() == notice
+    expect run.wait_for_exit(1s * seconds) == 0 and run.stdout().starts_with("CAB#COT#CUT\n")
+    expect run.stderr() == "{notice}crossfill: used 3 of 6 requests\n"
   })
 }
 
