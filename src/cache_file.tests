@@ -544,6 +544,46 @@ test "setting the clock back doesn't lengthen a wait by as much" {
   })
 }
 
+type Rate = Int where 1 <= it <= 3
+type Seconds = Int where 1 <= it <= 20
+
+// The length of the wait that a line of standard error announces, if it does.
+fn wait_in(line: Str) -> Duration? {
+  1s * (try line.words().filter_map(word => (try word.strip_suffix("s")).to_int()).first())
+}
+
+test "whatever it waits for, a run is never silent for over 5 s more than it said" (
+  rate: Rate,
+  per: Seconds,
+  has_earlier_run: Bool,
+  refusals: [Seconds?; 3],
+) {
+  Peers.script = refusals.map(refusal => {
+    if refusal is some(seconds) { asking_to_wait(429, seconds) } else { FakeResponse {} }
+  })
+
+  with_tool(() => {
+    if has_earlier_run { _ = crossfill(".....#......", "--budget 1") }
+    run = start_on("..#...#....", "--budget 10 --rate {rate} --per {per}s")
+    var lines = 0, requests = Peers.asked.size, due = Clock.monotonic()
+    while run.wait_for_exit(250ms) is none {
+      now = Clock.monotonic()
+      if Peers.asked.size > requests {
+        expect now > due - 1.5s  // A wait is rounded up to a second, and is seen a little late.
+        requests = Peers.asked.size
+        due = now
+      }
+
+      for line in run.stderr().replace(",", "").lines()[lines..] {
+        if wait_in(line) is some(length) { due = now + length }
+        lines += 1
+      }
+
+      expect now <= due + 5.25s
+    }
+  })
+}
+
 test "a request that can't be saved isn't sent" {
   with_tool(() => {
     if each(true, false) { _ = crossfill("CA.", "--budget 0") }
