@@ -62,6 +62,8 @@
 - Any other status but 200 ends the run at once, even a 404 or a redirect. So does a 200 of over
   16 MB, or a connection that can't ever work, as with an untrusted certificate.
 - A request counts against the rate limit until a whole period after it has ended.
+- A wait for the rate limit is what's left after any wait for a failure or a `Retry-After`. If that's
+  over 5 s, it's announced as it begins, rounded up to a whole second.
 - Runs that don't share a `--cache` file know nothing of each other's answers, requests or waits.
 
 With `--ban WORDS`:

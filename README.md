@@ -31,6 +31,9 @@ with a list of its entries.
 | `DICTIONARY_URL` | The service's address. |
 | `DICTIONARY_TOKEN` | A bearer token, if the service needs one. |
 
+Before a wait of more than 5 s for the rate limit, it says how long on standard error, as in
+`crossfill: waiting 86400s for the rate limit`.
+
 It exits with 0 for a fill, 1 if the grid has none or a ban leaves none, 2 for bad input, 3 if the
 budget ran out, 4 if the service failed, and 5 if the output couldn't be written or a save to the
 cache failed.
@@ -164,7 +167,7 @@ same square.
 - That a good answer is accepted, however slowly it comes.
 - Reading `Retry-After`, and that it isn't lost with a refusal whose body broke off.
 - Which failures are tried again, and the growing wait between tries. Also that no wait is longer
-  than it has to be.
+  than it has to be, and what's said about waits on standard error.
 - That the search ends, with a fill that passes the check if there is one, and that one request for
   each length is enough.
 - The order in which slots and words are tried, when the search starts again, and how long it takes.

@@ -7,6 +7,7 @@ import rate_limit { Window, WindowLimit, micros_of }
 import tasks
 
 pub const longest_wait_days = 31
+const longest_silent_wait = 5s
 
 // `ends` has the time at which each request so far ended.
 pub type Pace {
@@ -93,7 +94,12 @@ pub fn Pace.wait_for_turn(self) {
     wait = if now < @paused_until {
       @paused_until - now
     } else if @window.remaining(@limit, now) == 0 {
-      @window.time_until_refill(@limit, now)
+      until_refill = @window.time_until_refill(@limit, now)
+      if until_refill > longest_silent_wait {
+        Log.line("crossfill: waiting {until_refill.round_up(1s)} for the rate limit")
+      }
+
+      until_refill
     } else {
       return
     }
