@@ -1,10 +1,7 @@
 # Notes
 
 ## Open questions
-- **What should a run say when a ban leaves no fill?** The ticket doesn't say, and rule 7 forbids
-  "The grid has no fill" and "No possible words:" if the service's words would do. So the report has
-  words of its own, given under `--ban` below. The exit code is still 1, as there's to be no new one,
-  so a script has to read the first line to tell the two apart.
+None.
 
 ## Rules that must always hold
 1. Every across and down entry in my fill is a word that the service confirmed, even one that I
@@ -76,7 +73,7 @@ With `--ban WORDS`:
 - If all is answered and there's no fill, the report begins "The grid can't be filled from the words
   that aren't banned." That doesn't promise a fill without the ban, as there's no second search.
   It's still "The grid has no fill." if a slot has no words at all, or if the ban took none from any
-  slot.
+  slot. Both exit with 1, so a script has to read the first line to tell them apart.
 
 With `--cache FILE`:
 - A saved answer counts just as one from this run does, even an empty list. It costs no budget and
@@ -109,4 +106,9 @@ With `--cache FILE`:
 - A file is bad input, and is left unchanged, if it belongs to another address, isn't a cache, can't
   be read or written, is in use by another run, or is damaged other than by a kill or a failed save.
   One that's been cut short or added to is damaged. A killed run never blocks the next.
+- Two kinds of harm go unnoticed. If the byte that starts a record becomes exactly 0xE9, it looks
+  like a save that a kill cut off: the file is accepted, all that was saved from there on is ignored,
+  and the next save erases it. And if the file is overwritten in place during a run, with something
+  of exactly its size, that run doesn't exit with 5, though its saves are lost. The next run refuses
+  the file if what's left isn't a whole cache.
 - Complaints about the sketch come before those about the file, and create no file.

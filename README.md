@@ -179,5 +179,6 @@ same square.
 - That answers, requests and waits are saved with the right times and read back, and which old
   answers a new one replaces. Generated series of runs are compared with a slow model.
 - That a kill, a power cut or a failing disk leaves a usable file with its earlier answers, that
-  other damage is noticed, and that one run at a time uses a file.
+  other damage is noticed, and that one run at a time uses a file. NOTES.md has two kinds of harm
+  that aren't noticed.
 - That a file which is refused is left unchanged, and that the token isn't written.
