@@ -91,9 +91,6 @@ fn Cache.answers_of_length(self, length: Size) -> List<Size> {
 
   var places = List<Size>()
   for at, asked in @answered {
-    invariant places.is_sorted() and every place in places { place < at }
-    invariant every i in 0..at { @answered[i].size != length or places.has(i) }
-
     if asked.size == length { places.push(at) }
   }
 

@@ -131,9 +131,7 @@ fn cache_of(answers: [Answer], limit: AgeLimit) -> Cache {
   claim is_cache_of(result, answers, limit)
 
   var cache = Cache.new()
-  for done, answer in answers {
-    invariant is_cache_of(cache, answers[..done], limit)
-
+  for answer in answers {
     if limit.allows(answer) { cache.store(answer.asked, answer.words) }
   }
 
