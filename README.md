@@ -101,7 +101,8 @@ A word "counts" if it's in the last of those answers whose pattern it fits.
 - A run makes no more HTTP calls than the budget. Each is a GET of `/words?pattern=` and the pattern
   that the cache then files its answer under.
 - No pattern is asked once it, or a broader one, has been answered.
-- A word only comes from the list in a 200, and none there that fits and is all letters is lost.
+- A word only comes from the list in a 200, and none there that fits and is all letters is lost
+  unless a later answer leaves it out.
 - A status other than 200, 408, 429 or 5xx ends the lookups, whatever becomes of the body.
 - So does a wait of over 31 days that was read from a `Retry-After`. The run doesn't sit it out, or
   put a slot that's left unanswered down to the budget.
@@ -117,7 +118,7 @@ A word "counts" if it's in the last of those answers whose pattern it fits.
 - A file is only used if it's marked as belonging to this service's address.
 - The rule on `--rate` and waits also counts the file's requests and its last wait, by their saved
   dates. Dates that are out of order or in the future, as when the clock is set back, are only
-  tested. A saved wait of over 31 days is the exception, and never holds a run up.
+  tested. A saved wait of over 31 days is the exception, and is dropped before the lookups start.
 - The step that saves a request succeeds before it's sent, and the one that saves a reply before the
   next request or the search. If one fails, nothing more is sent, no report is printed, and the exit
   code is 5. What those steps write is only tested.
@@ -150,8 +151,8 @@ A word "counts" if it's in the last of those answers whose pattern it fits.
 
 ## What's checked on every run
 
-Before a fill is printed, each entry is checked to be a word that counts, that isn't banned
-and that differs from every other entry, and the sketch's blocks and letters to be unchanged. It's
+Before a fill is printed, each entry is checked to be a word that counts, that isn't banned and that
+differs from every other entry, and the sketch's blocks and letters to be unchanged. It's
 proved that no fill skips this check, and that one which passes has a letter in every blank. A fill
 that failed it would crash the run. Crossing entries share a letter because both are read from the
 same square.
@@ -172,7 +173,8 @@ same square.
   each length is enough.
 - The order in which slots and words are tried, when the search starts again, and how long it takes.
   Only the picking of an open slot with the fewest candidates is proved. That's the order until the
-  search starts again, and NOTES.md has the exception to it.
+  search starts again, and NOTES.md has the exception to it. slow/seeds.sh tries more hard grids
+  than the ordinary tests do.
 - Which slots are listed as dead ends, as unanswered or as having only banned words, with their
   counts and order.
 - That every slot without words is listed.
