@@ -1,49 +1,17 @@
 // These tests run the real main several times on one cache file, against a fake service.
-import json
 import tasks
 import time
 import server/scenarios {
-  Behavior, CommandResult, FakeResponse, HostProcess, PeerRequest, Peers, becomes_true, main_host,
-  move_clock, peer_address, read_file_bytes, run_command, set_disk_fault, set_peer,
-  set_peer_behavior, start_command, wait, write_file,
+  Behavior, CommandResult, HostProcess, Peers, becomes_true, main_host, move_clock, peer_address,
+  read_file_bytes, run_command, set_disk_fault, set_peer, set_peer_behavior, start_command, wait,
+  write_file,
 }
+import ./fake_service { Dictionary, Move, asking_to_wait, held_open, with_tool }
 import ./helpers { Letter, is_match, three_letter_words, words }
-import ./main
 
 with scenarios
 
-shared type Dictionary {
-  entries: List<List<u8>> = words("at cab cat cats cot dog"),
-  // Each of these is used for one request, before it goes back to answering at once.
-  script: List<FakeResponse> = [],
-  asked: List<Text> = [],
-  times: List<MonotonicTime> = [],
-}
-
-Dictionary is Peers {
-  fn respond(edit self, request: PeerRequest) -> FakeResponse {
-    wanted = request.query.get("pattern") else panic("a request has no pattern")
-    @asked.push(wanted)
-    @times.push(Clock.monotonic())
-    found =
-      @entries.filter(word => is_match(wanted, word.upper_ascii())).map(word => word.utf8_lossy())
-    response = if @script.is_empty() { FakeResponse {} } else { @script.remove(0) }
-    FakeResponse { ..response, body: json.object().put("words", found).finish() }
-  }
-}
-
-with Peers = Dictionary {}
-
-const held_open = FakeResponse { delay_ms: 25_000 }
-
-fn with_tool(scene: fn()) {
-  scenarios.run(
-    main.main,
-    autostart: false,
-    settings: ["DICTIONARY_URL={peer_address("dictionary")}"],
-    scene,
-  )
-}
+with Peers = Dictionary { entries: words("at cab cat cats cot dog") }
 
 fn crossfill(sketch: Str, options: Str = "--budget 10") -> CommandResult {
   run_command("--cache saved {options}", input: sketch)
@@ -123,7 +91,7 @@ test "saved words are pooled with this run's" {
 
 test "a run keeps others out until it's killed, and what it had bought is kept" {
   Peers.entries = words("at cat cats")
-  Peers.script = [FakeResponse {}, held_open]
+  Peers.script = [Move {}, held_open]
   with_tool(() => {
     write_file("sketch", "..#...#....")
     first = start_command("sketch --cache saved --budget 10")
@@ -203,7 +171,7 @@ test "so does the complaint about a banned entry" {
 }
 
 test "a save that fails ends the run, and earlier answers stay usable" {
-  Peers.script = [FakeResponse {}, FakeResponse { delay_ms: 2000 }]
+  Peers.script = [Move {}, Move { delay: 2s }]
   with_tool(() => {
     write_file("sketch", "..#...#....")
     run = start_command("sketch --cache saved --budget 10")
@@ -263,7 +231,7 @@ test "an answer lasts for 30 days, however often it's used" {
 }
 
 test "age runs from an answer's arrival to the run's start" {
-  Peers.script = [FakeResponse { delay_ms: 20_000 }]
+  Peers.script = [Move { delay: 20s }]
   with_tool(() => {
     _ = crossfill("CA.")
     slow = start_command("--cache saved --budget 0 --max-age 5s")
@@ -296,7 +264,7 @@ test "a run's own answer is overruled by a broader one but not replaced, even wi
   with_tool(() => {
     _ = crossfill("CA.")
     write_file("sketch", "CA.#D..#.O.")
-    Peers.script = [FakeResponse {}, FakeResponse { status: 429 }, FakeResponse { status: 429 }]
+    Peers.script = [Move {}, Move { status: 429 }, Move { status: 429 }]
     run = start_command("sketch --cache saved --budget 6 --max-age 0s")
     expect becomes_true(5s, () => Peers.asked.size == 2)
     Peers.entries = words("cot dog")
@@ -340,17 +308,13 @@ test "--max-age needs --cache, and can't be negative" {
   })
 }
 
-fn asking_to_wait(status: Int, seconds: Int) -> FakeResponse {
-  FakeResponse { status, headers: [("retry-after", "{seconds}")] }
-}
-
 fn last_gap() -> Duration {
   Peers.times[Peers.times.size - 1] - Peers.times[Peers.times.size - 2]
 }
 
 test "a run keeps to an earlier run's wait, unless it needs no request" {
   Peers.entries = words("cab cot")
-  Peers.script = [FakeResponse {}, asking_to_wait(429, 4)]
+  Peers.script = [Move {}, asking_to_wait(429, 4)]
   with_tool(() => {
     expect fill_of("CA.") == "CAB" and fill_of(".OT", "--budget 1") == "exit 3"
     expect crossfill("CA.").stderr == "crossfill: used 0 of 10 requests\n"
@@ -413,7 +377,7 @@ fn start_on(sketch: Str, options: Str = "--budget 10") -> HostProcess {
 
 test "a mistaken wait ends the run at once, and doesn't hold up the next" {
   Peers.entries = words("cab cots")
-  Peers.script = [FakeResponse {}, asking_to_wait(429, 1799280000)]
+  Peers.script = [Move {}, asking_to_wait(429, 1799280000)]
   with_tool(() => {
     run = start_on("CA.#CO..")
     expect run.wait_for_exit(2s) == 4 and Peers.asked == ["CA.", "CO.."]
@@ -425,11 +389,11 @@ test "a mistaken wait ends the run at once, and doesn't hold up the next" {
 const mistake = "crossfill: the service asked for a wait of over 31 days, which is a mistake"
 
 // It asks in seconds in one case, and by a date in the other.
-fn asking_either_way(status: Int, seconds: Int) -> FakeResponse {
+fn asking_either_way(status: Int, seconds: Int) -> Move {
   if each(true, false) { return asking_to_wait(status, seconds) }
   now = Clock.now()
   retry_at = time.format_http(now + 1s * seconds)
-  FakeResponse { status, headers: [("date", time.format_http(now)), ("retry-after", retry_at)] }
+  Move { status, headers: [("date", time.format_http(now)), ("retry-after", retry_at)] }
 }
 
 test "a wait of 31 days is sat out, by this run or the next" {
@@ -460,7 +424,7 @@ test "any longer wait is a failed service, whatever it came with and whatever bu
 
 test "a mistaken wait that comes with the last answer doesn't spoil the run" {
   retry_after: Text = each("2678401", "9".repeat(40))
-  Peers.script = [FakeResponse { headers: [("retry-after", retry_after)] }]
+  Peers.script = [Move { headers: [("retry-after", retry_after)] }]
   (sketch, exit_code, first_line) = each(("CA.", 0, "CAB"), ("Q..", 1, "The grid has no fill."))
   with_tool(() => {
     run = crossfill(sketch)
@@ -559,7 +523,7 @@ test "whatever it waits for, a run is never silent for over 5 s more than it sai
   refusals: [Seconds?; 3],
 ) {
   Peers.script = refusals.map(refusal => {
-    if refusal is some(seconds) { asking_to_wait(429, seconds) } else { FakeResponse {} }
+    if refusal is some(seconds) { asking_to_wait(429, seconds) } else { Move {} }
   })
 
   with_tool(() => {
@@ -595,7 +559,7 @@ test "a request that can't be saved isn't sent" {
 
 test "answers that were replaced take up no room, and the wait and the count outlast them" {
   Peers.entries = three_letter_words(500)
-  Peers.script = [FakeResponse {}, asking_to_wait(200, 90)]
+  Peers.script = [Move {}, asking_to_wait(200, 90)]
   with_tool(() => {
     _ = crossfill("...")
     size = (read_file_bytes("saved") else panic("nothing was saved")).size

@@ -1,51 +1,18 @@
 // These tests run the real main on a simulated machine, against a fake dictionary service.
-import json
 import server/scenarios {
-  CommandResult, FakeResponse, PeerRequest, Peers, checkpoint, peer_address, run_command, set_peer,
-  start_command, wait,
+  CommandResult, Peers, checkpoint, peer_address, run_command, set_peer, start_command, wait,
 }
+import ./fake_service { Dictionary, Move, asking_to_wait, ring, with_settings, with_tool }
 import ./helpers {
-  SmallSketch, SmallWord, dictionary_of, has_fill, is_fill_of, is_match, sketch_of,
-  three_letter_words, whole_entries_of, words,
+  SmallSketch, SmallWord, dictionary_of, has_fill, is_fill_of, sketch_of, three_letter_words,
+  whole_entries_of, words,
 }
 
 with scenarios
 
-shared type Dictionary {
-  entries: List<List<u8>>,
-  late_entries: List<List<u8>> = [],  // It gains these after its first answer,
-  dropped: List<List<u8>> = [],       // and loses these.
-  headers: List<(Text, Text)> = [],
-  asked: List<Text> = [],
-  times: List<Moment> = [],
-}
-
-Dictionary is Peers {
-  fn respond(edit self, request: PeerRequest) -> FakeResponse {
-    expect request.route == ["GET", "words"]
-    wanted = request.query.get("pattern") else panic("a request has no pattern")
-    @asked.push(wanted)
-    @times.push(request.at)
-    found =
-      @entries.filter(word => is_match(wanted, word.upper_ascii())).map(word => word.utf8_lossy())
-    @entries.append(replace(edit @late_entries, []))
-    @entries.retain(word => not @dropped.has(word))
-    FakeResponse { headers: @headers, body: json.object().put("words", found).finish() }
-  }
-}
-
 const english = "CAB CAT COW TEN WIN OX"
-const ring = "CA.\n.#.\n.IN"
 
 with Peers = Dictionary { entries: words(english) }
-
-fn with_settings(settings: [Str], scene: fn()) {
-  scenarios.run(main, autostart: false, settings: settings, files: [("ring", ring)], scene)
-}
-
-fn with_tool(scene: fn()) {
-  with_settings(["DICTIONARY_URL={peer_address("dictionary")}"], scene)
-}
 
 fn picture_in(run: CommandResult) -> Text { run.stdout.cut_text("\n\n").0 }
 
@@ -114,8 +81,8 @@ test "it lists every slot that the service has no words for" {
 }
 
 test "a word that one answer left out and another listed is still a word" {
-  Peers.entries = words("bat")
-  Peers.late_entries = words("cat")
+  Peers.entries = words("bat cat")
+  Peers.script = [Move { entries: words("bat") }]
   with_tool(() => {
     run = run_command("--budget 10", input: "CA.#.AT")
     expect Peers.asked == ["CA.", ".AT"]
@@ -124,8 +91,8 @@ test "a word that one answer left out and another listed is still a word" {
 }
 
 test "a word that a later answer leaves out is no longer a word" {
-  Peers.entries = words("cab cat tab")
-  Peers.dropped = words("cab")
+  Peers.entries = words("cat tab")
+  Peers.script = [Move { entries: words("cab cat tab") }]
   with_tool(() => {
     run = run_command("--budget 10", input: "CA.#.AB")
     expect Peers.asked == ["CA.", ".AB"]
@@ -224,7 +191,7 @@ test "each failed lookup is explained once, even the last that the budget allows
 }
 
 test "a wait that comes with an answer is explained, unless no lookup is left" {
-  Peers.headers = [("retry-after", "90")]
+  Peers.script = [asking_to_wait(200, 90), asking_to_wait(200, 90)]
   with_tool(() => {
     run = run_command("ring --budget 10")
     expect run.exit_code == 0

@@ -1,0 +1,57 @@
+// A fake dictionary service, and ways to run the real main against it on a simulated machine.
+import json
+import server/scenarios {
+  CommandResult, FakeResponse, HostProcess, PeerRequest, Peers, peer_address, run_command,
+  start_command,
+}
+import ./helpers { is_match }
+import ./main
+
+// What the service does with one request. The default is to answer at once from its entries.
+pub data Move {
+  status: Int = 200,
+  headers: List<(Text, Text)> = [],
+  delay: Duration = 0s,
+  entries: List<List<u8>>? = none,  // the words that it has for this request alone
+}
+
+pub const held_open = Move { delay: 25s }
+
+pub fn asking_to_wait(status: Int, seconds: Int) -> Move {
+  Move { status, headers: [("retry-after", "{seconds}")] }
+}
+
+pub shared type Dictionary {
+  pub entries: List<List<u8>>,
+  pub script: List<Move> = [],  // the moves for its next requests, after which it makes the default
+  pub asked: List<Text> = [],
+  pub times: List<MonotonicTime> = [],
+}
+
+pub Dictionary is Peers {
+  fn respond(edit self, request: PeerRequest) -> FakeResponse {
+    expect request.route == ["GET", "words"]
+    wanted = request.query.get("pattern") else panic("a request has no pattern")
+    @asked.push(wanted)
+    @times.push(Clock.monotonic())
+    move = if @script.is_empty() { Move {} } else { @script.remove(0) }
+    found = (move.entries else @entries).filter(word => is_match(wanted, word.upper_ascii()))
+    FakeResponse {
+      status: move.status,
+      headers: move.headers,
+      body: json.object().put("words", found.map(word => word.utf8_lossy())).finish(),
+      delay_ms: move.delay.ms(),
+    }
+  }
+}
+
+pub const ring = "CA.\n.#.\n.IN"
+
+// The machine starts with one file, `ring`, which has that sketch.
+pub fn with_settings(settings: [Str], scene: fn()) {
+  scenarios.run(main.main, autostart: false, settings: settings, files: [("ring", ring)], scene)
+}
+
+pub fn with_tool(scene: fn()) {
+  with_settings(["DICTIONARY_URL={peer_address("dictionary")}"], scene)
+}
