@@ -6,22 +6,14 @@ import server/scenarios {
   read_file_bytes, run_command, set_disk_fault, set_peer, set_peer_behavior, start_command, wait,
   write_file,
 }
-import ./fake_service { Dictionary, Move, asking_to_wait, held_open, with_tool }
+import ./fake_service {
+  Dictionary, Move, asking_to_wait, crossfill, fill_of, held_open, kill, start_on, with_tool,
+}
 import ./helpers { Letter, is_match, three_letter_words, words }
 
 with scenarios
 
 with Peers = Dictionary { entries: words("at cab cat cats cot dog") }
-
-fn crossfill(sketch: Str, options: Str = "--budget 10") -> CommandResult {
-  run_command("--cache saved {options}", input: sketch)
-}
-
-// The first line of the fill, or else the exit code.
-fn fill_of(sketch: Str, options: Str = "--budget 10") -> Text {
-  run = crossfill(sketch, options)
-  if run.exit_code == 0 { run.stdout.lines()[0] } else { "exit {run.exit_code}" }
-}
 
 fn refusal(why: Str) -> CommandResult {
   CommandResult { exit_code: 2, stderr: "crossfill: can't use the cache {why}\n" }
@@ -93,15 +85,13 @@ test "a run keeps others out until it's killed, and what it had bought is kept" 
   Peers.entries = words("at cat cats")
   Peers.script = [Move {}, held_open]
   with_tool(() => {
-    write_file("sketch", "..#...#....")
-    first = start_command("sketch --cache saved --budget 10")
+    first = start_on("..#...#....")
     expect becomes_true(5s, () => Peers.asked.size == 2)
     before = read_file_bytes("saved")
     expect crossfill("..#...#....") == refusal(`"saved": another run is using it`)
     expect read_file_bytes("saved") == before
 
-    first.signal(:kill)
-    _ = first.wait_for_exit(1s)
+    kill(first)
     expect fill_of("..#...#....") == "AT#CAT#CATS" and Peers.asked == ["..", "...", "...", "...."]
   })
 }
@@ -173,8 +163,7 @@ test "so does the complaint about a banned entry" {
 test "a save that fails ends the run, and earlier answers stay usable" {
   Peers.script = [Move {}, Move { delay: 2s }]
   with_tool(() => {
-    write_file("sketch", "..#...#....")
-    run = start_command("sketch --cache saved --budget 10")
+    run = start_on("..#...#....")
     expect becomes_true(5s, () => Peers.asked.size == 2)
     set_disk_fault(each(:full, :error))
     expect run.wait_for_exit(1m) == 5 and run.stdout() == "" and Peers.asked.size == 2
@@ -263,9 +252,8 @@ test "only a broader answer replaces an old one, and none replaces a young one" 
 test "a run's own answer is overruled by a broader one but not replaced, even with 0s" {
   with_tool(() => {
     _ = crossfill("CA.")
-    write_file("sketch", "CA.#D..#.O.")
     Peers.script = [Move {}, Move { status: 429 }, Move { status: 429 }]
-    run = start_command("sketch --cache saved --budget 6 --max-age 0s")
+    run = start_on("CA.#D..#.O.", "--budget 6 --max-age 0s")
     expect becomes_true(5s, () => Peers.asked.size == 2)
     Peers.entries = words("cot dog")
     expect run.wait_for_exit(1m) == 1 and Peers.asked[1] == "CA." and Peers.asked.last() == "..."
@@ -341,13 +329,7 @@ test "a wait is kept whatever it came with, and whatever --max-age is" {
 test "a run that's killed in a wait leaves the rest of it to the next" {
   Peers.script = [asking_to_wait(429, 90)]
   with_tool(() => {
-    write_file("sketch", "CA.")
-    for _ in 0..2 {
-      run = start_command("sketch --cache saved --budget 10")
-      wait(20s)
-      run.signal(:kill)
-      _ = run.wait_for_exit(1s)
-    }
+    for _ in 0..2 { kill(start_on("CA."), after: 20s) }
 
     expect fill_of("CA.") == "CAB" and Peers.asked.size == 2 and 90s <= last_gap() < 91s
   })
@@ -355,24 +337,15 @@ test "a run that's killed in a wait leaves the rest of it to the next" {
 
 test "a wait is kept even if the run is killed while the answer is still arriving" {
   with_tool(() => {
-    write_file("sketch", "CA.")
     set_peer_behavior("dictionary", Behavior {
       headers: [("retry-after", "90")],
       send_duration: 20s,
     })
 
-    run = start_command("sketch --cache saved --budget 1")
-    wait(15s)
-    run.signal(:kill)
-    _ = run.wait_for_exit(1s)
+    kill(start_on("CA.", "--budget 1"), after: 15s)
     set_peer_behavior("dictionary", Behavior {})
     expect fill_of("CA.") == "CAB" and Peers.asked.size == 2 and last_gap() >= 90s
   })
-}
-
-// Starts a run that may wait for too long to sit out.
-fn start_on(sketch: Str, options: Str = "--budget 10") -> HostProcess {
-  start_command("--cache saved {options}", piped_input: sketch.bytes)
 }
 
 test "a mistaken wait ends the run at once, and doesn't hold up the next" {
@@ -440,10 +413,7 @@ test "a mistaken wait that a killed run left in the file isn't kept to" {
       send_duration: 20s,
     })
 
-    run = start_on("CA.")
-    wait(15s)
-    run.signal(:kill)
-    _ = run.wait_for_exit(1s)
+    kill(start_on("CA."), after: 15s)
     set_peer_behavior("dictionary", Behavior {})
     expect start_on("CA.").wait_for_exit(1s) == 0 and Peers.asked.size == 2
   })
@@ -473,11 +443,9 @@ test "a request counts from its end, or if a kill cut it off, from when it was s
   Peers.script = [held_open]
   is_killed = each(true, false)
   with_tool(() => {
-    write_file("sketch", "CA.")
-    run = start_command("sketch --cache saved --budget 1")
+    run = start_on("CA.", "--budget 1")
     wait(20s)
-    if is_killed { run.signal(:kill) }
-    _ = run.wait_for_exit(1m)
+    if is_killed { kill(run) } else { _ = run.wait_for_exit(1m) }
     _ = crossfill("D..", "--budget 1 --per 1m")
     expect last_gap().seconds() == if is_killed { 60 } else { 85 }
   })
@@ -486,12 +454,10 @@ test "a request counts from its end, or if a kill cut it off, from when it was s
 test "a slow disk doesn't make a request that was cut off count from too early" {
   Peers.script = [held_open]
   with_tool(() => {
-    write_file("sketch", "CA.")
     set_disk_fault(:slow(1s))
-    run = start_command("sketch --cache saved --budget 1")
+    run = start_on("CA.", "--budget 1")
     expect becomes_true(1m, () => Peers.asked.size == 1)
-    run.signal(:kill)
-    _ = run.wait_for_exit(1s)
+    kill(run)
     set_disk_fault(:ok)
     _ = crossfill("D..", "--budget 1 --per 1m")
     expect last_gap() >= 1m

@@ -2,7 +2,7 @@
 import json
 import server/scenarios {
   CommandResult, FakeResponse, HostProcess, PeerRequest, Peers, peer_address, run_command,
-  start_command,
+  start_command, wait,
 }
 import ./helpers { is_match }
 import ./main
@@ -54,4 +54,27 @@ pub fn with_settings(settings: [Str], scene: fn()) {
 
 pub fn with_tool(scene: fn()) {
   with_settings(["DICTIONARY_URL={peer_address("dictionary")}"], scene)
+}
+
+// ## Runs that share the cache file `saved`
+
+pub fn crossfill(sketch: Str, options: Str = "--budget 10") -> CommandResult {
+  run_command("--cache saved {options}", input: sketch)
+}
+
+// The first line of the fill, or else the exit code.
+pub fn fill_of(sketch: Str, options: Str = "--budget 10") -> Text {
+  run = crossfill(sketch, options)
+  if run.exit_code == 0 { run.stdout.lines()[0] } else { "exit {run.exit_code}" }
+}
+
+// Starts a run, and returns without waiting for it to end.
+pub fn start_on(sketch: Str, options: Str = "--budget 10") -> HostProcess {
+  start_command("--cache saved {options}", piped_input: sketch.bytes)
+}
+
+pub fn kill(run: HostProcess, after: Duration = 0s) {
+  wait(after)
+  run.signal(:kill)
+  _ = run.wait_for_exit(1s)
 }
