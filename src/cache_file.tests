@@ -1,10 +1,9 @@
 // These tests run the real main several times on one cache file, against a fake service.
+// Those of the rate limit and the waits that such runs share are in waits.tests.
 import tasks
-import time
 import server/scenarios {
-  Behavior, CommandResult, HostProcess, Peers, becomes_true, main_host, move_clock, peer_address,
-  read_file_bytes, run_command, set_disk_fault, set_peer, set_peer_behavior, start_command, wait,
-  write_file,
+  CommandResult, Peers, becomes_true, main_host, move_clock, peer_address, read_file_bytes,
+  run_command, set_disk_fault, set_peer, start_command, wait, write_file,
 }
 import ./fake_service {
   Dictionary, Move, asking_to_wait, crossfill, fill_of, held_open, kill, start_on, with_tool,
@@ -296,224 +295,6 @@ test "--max-age needs --cache, and can't be negative" {
   })
 }
 
-fn last_gap() -> Duration {
-  Peers.times[Peers.times.size - 1] - Peers.times[Peers.times.size - 2]
-}
-
-test "a run keeps to an earlier run's wait, unless it needs no request" {
-  Peers.entries = words("cab cot")
-  Peers.script = [Move {}, asking_to_wait(429, 4)]
-  with_tool(() => {
-    expect fill_of("CA.") == "CAB" and fill_of(".OT", "--budget 1") == "exit 3"
-    expect crossfill("CA.").stderr == "crossfill: used 0 of 10 requests\n"
-    expect crossfill(".OT", "--budget 0").stderr == "crossfill: used 0 of 0 requests\n"
-    expect Clock.monotonic() - Peers.times[1] < 500ms
-
-    run = crossfill(".OT")
-    expect run.stdout.starts_with("COT\n") and 4s <= last_gap() < 5s
-    expect run.stderr.lines()
-      == ["crossfill: waiting 4s, as the service asked", "crossfill: used 1 of 10 requests"]
-  })
-}
-
-test "a wait is kept whatever it came with, and whatever --max-age is" {
-  Peers.script = [asking_to_wait(each(200, 202, 403, 429, 503), 90)]
-  with_tool(() => {
-    _ = crossfill("CA.", "--budget 1")
-    wait(30s)
-    expect fill_of("D..", "--budget 1 --max-age 0s") == "DOG" and 90s <= last_gap() < 91s
-    expect crossfill("..", "--budget 1").stderr == "crossfill: used 1 of 1 request\n"
-  })
-}
-
-test "a run that's killed in a wait leaves the rest of it to the next" {
-  Peers.script = [asking_to_wait(429, 90)]
-  with_tool(() => {
-    for _ in 0..2 { kill(start_on("CA."), after: 20s) }
-
-    expect fill_of("CA.") == "CAB" and Peers.asked.size == 2 and 90s <= last_gap() < 91s
-  })
-}
-
-test "a wait is kept even if the run is killed while the answer is still arriving" {
-  with_tool(() => {
-    set_peer_behavior("dictionary", Behavior {
-      headers: [("retry-after", "90")],
-      send_duration: 20s,
-    })
-
-    kill(start_on("CA.", "--budget 1"), after: 15s)
-    set_peer_behavior("dictionary", Behavior {})
-    expect fill_of("CA.") == "CAB" and Peers.asked.size == 2 and last_gap() >= 90s
-  })
-}
-
-test "a mistaken wait ends the run at once, and doesn't hold up the next" {
-  Peers.entries = words("cab cots")
-  Peers.script = [Move {}, asking_to_wait(429, 1799280000)]
-  with_tool(() => {
-    run = start_on("CA.#CO..")
-    expect run.wait_for_exit(2s) == 4 and Peers.asked == ["CA.", "CO.."]
-    expect run.stdout().ends_with("Not answered:\n  2 across: CO..\n")
-    expect fill_of("CA.#CO..") == "CAB#COTS" and Peers.asked[2..] == ["CO.."] and last_gap() < 2s
-  })
-}
-
-const mistake = "crossfill: the service asked for a wait of over 31 days, which is a mistake"
-
-// It asks in seconds in one case, and by a date in the other.
-fn asking_either_way(status: Int, seconds: Int) -> Move {
-  if each(true, false) { return asking_to_wait(status, seconds) }
-  now = Clock.now()
-  retry_at = time.format_http(now + 1s * seconds)
-  Move { status, headers: [("date", time.format_http(now)), ("retry-after", retry_at)] }
-}
-
-test "a wait of 31 days is sat out, by this run or the next" {
-  Peers.script = [asking_either_way(each(200, 429, 503), 2678400)]
-  with_tool(() => {
-    if each(true, false) { expect fill_of("CA.#..", "--budget 1") == "exit 3" }
-    run = start_on("CA.#..")
-    expect run.wait_for_exit(745h) == 0 and not run.stderr().contains(mistake)
-    expect 744h <= Peers.times[1] - Peers.times[0] < 744h + 1s
-  })
-}
-
-test "any longer wait is a failed service, whatever it came with and whatever budget is left" {
-  status = each(200, 202, 403, 429, 503)
-  Peers.script = [asking_either_way(status, each(2678401, 200_000_000_000))]
-  with_tool(() => {
-    run = start_on("CA.#..", "--budget {each(1, 10)}")
-    expect run.wait_for_exit(1s) == 4 and Peers.asked == ["CA."]
-    expect run.stderr().lines().count(line => line == mistake) == 1
-    expect fill_of("CA.", "--budget 0") == if status == 200 { "CAB" } else { "exit 3" }
-
-    // Less than 31 days may be left of it by now. Its request still counts against the rate.
-    wait(2s)
-    expect crossfill("..", "--budget 1 --per 4s").stderr == "crossfill: used 1 of 1 request\n"
-    expect 4s <= last_gap() < 5s
-  })
-}
-
-test "a mistaken wait that comes with the last answer doesn't spoil the run" {
-  retry_after: Text = each("2678401", "9".repeat(40))
-  Peers.script = [Move { headers: [("retry-after", retry_after)] }]
-  (sketch, exit_code, first_line) = each(("CA.", 0, "CAB"), ("Q..", 1, "The grid has no fill."))
-  with_tool(() => {
-    run = crossfill(sketch)
-    expect run.exit_code == exit_code and run.stdout.lines()[0] == first_line
-    expect run.stderr.lines() == [mistake, "crossfill: used 1 of 10 requests"]
-  })
-}
-
-test "a mistaken wait that a killed run left in the file isn't kept to" {
-  with_tool(() => {
-    set_peer_behavior("dictionary", Behavior {
-      headers: [("retry-after", "1799280000")],
-      send_duration: 20s,
-    })
-
-    kill(start_on("CA."), after: 15s)
-    set_peer_behavior("dictionary", Behavior {})
-    expect start_on("CA.").wait_for_exit(1s) == 0 and Peers.asked.size == 2
-  })
-}
-
-test "earlier runs' requests count against the rate, and not the budget" {
-  options = "--rate 1 --per 3s --budget 1 " + each("", "--max-age 0s")
-  with_tool(() => {
-    expect fill_of("CA.", options) == "CAB" and fill_of(".OT", options) == "COT"
-    expect 3s <= last_gap() < 4s
-  })
-}
-
-test "they count against this run's own rate, whatever theirs was" {
-  with_tool(() => {
-    for sketch in ["..", "CA.", "D..", "...."] {
-      _ = crossfill(sketch, "--budget 1 --rate 100")
-      wait(10s)
-    }
-
-    _ = crossfill("CO.", "--budget 1 --rate 2 --per 1h")
-    expect 1h <= Peers.times[4] - Peers.times[2] < 1h + 1s
-  })
-}
-
-test "a request counts from its end, or if a kill cut it off, from when it was sent" {
-  Peers.script = [held_open]
-  is_killed = each(true, false)
-  with_tool(() => {
-    run = start_on("CA.", "--budget 1")
-    wait(20s)
-    if is_killed { kill(run) } else { _ = run.wait_for_exit(1m) }
-    _ = crossfill("D..", "--budget 1 --per 1m")
-    expect last_gap().seconds() == if is_killed { 60 } else { 85 }
-  })
-}
-
-test "a slow disk doesn't make a request that was cut off count from too early" {
-  Peers.script = [held_open]
-  with_tool(() => {
-    set_disk_fault(:slow(1s))
-    run = start_on("CA.", "--budget 1")
-    expect becomes_true(1m, () => Peers.asked.size == 1)
-    kill(run)
-    set_disk_fault(:ok)
-    _ = crossfill("D..", "--budget 1 --per 1m")
-    expect last_gap() >= 1m
-  })
-}
-
-test "setting the clock back doesn't lengthen a wait by as much" {
-  Peers.script = [asking_to_wait(429, 90)]
-  with_tool(() => {
-    _ = crossfill("CA.", "--budget 1")
-    move_clock(-8760h)
-    start = Clock.monotonic()
-    expect fill_of("CA.") == "CAB" and 90s <= Clock.monotonic() - start < 91s
-  })
-}
-
-type Rate = Int where 1 <= it <= 3
-type Seconds = Int where 1 <= it <= 20
-
-// The length of the wait that a line of standard error announces, if it does.
-fn wait_in(line: Str) -> Duration? {
-  1s * (try line.words().filter_map(word => (try word.strip_suffix("s")).to_int()).first())
-}
-
-test "whatever it waits for, a run is never silent for over 5 s more than it said" (
-  rate: Rate,
-  per: Seconds,
-  has_earlier_run: Bool,
-  refusals: [Seconds?; 3],
-) {
-  Peers.script = refusals.map(refusal => {
-    if refusal is some(seconds) { asking_to_wait(429, seconds) } else { Move {} }
-  })
-
-  with_tool(() => {
-    if has_earlier_run { _ = crossfill(".....#......", "--budget 1") }
-    run = start_on("..#...#....", "--budget 10 --rate {rate} --per {per}s")
-    var lines = 0, requests = Peers.asked.size, due = Clock.monotonic()
-    while run.wait_for_exit(250ms) is none {
-      now = Clock.monotonic()
-      if Peers.asked.size > requests {
-        expect now > due - 1.5s  // A wait is rounded up to a second, and is seen a little late.
-        requests = Peers.asked.size
-        due = now
-      }
-
-      for line in run.stderr().replace(",", "").lines()[lines..] {
-        if wait_in(line) is some(length) { due = now + length }
-        lines += 1
-      }
-
-      expect now <= due + 5.25s
-    }
-  })
-}
-
 test "a request that can't be saved isn't sent" {
   with_tool(() => {
     if each(true, false) { _ = crossfill("CA.", "--budget 0") }
@@ -537,7 +318,7 @@ test "answers that were replaced take up no room, and the wait and the count out
 
     expect fill_of("ZZ.#AB.") == "ZZZ#ABS" and Peers.asked.size == 2
     _ = crossfill("..", "--budget 1")
-    expect last_gap().seconds() == 90
+    expect Peers.last_gap().seconds() == 90
     _ = crossfill("....", "--budget 1 --rate 3 --per 1h")
     expect (Peers.times[3] - Peers.times[0]).seconds() == 3600
   })
@@ -619,10 +400,6 @@ test "over many runs, it pays for and uses just the answers that the model does"
   })
 }
 
-fn expect_requests_apart(gap: Duration) {
-  for i in 1..Peers.times.size { expect Peers.times[i] - Peers.times[i - 1] >= gap }
-}
-
 test "whatever fails, the file stays usable, and only the answer that was arriving is lost" {
   set_time_limit(120s)
   Peers.entries = words("at cat cats")
@@ -648,21 +425,6 @@ test "whatever fails, the file stays usable, and only the answer that was arrivi
   })
 }
 
-// A request that's cut off counts from when it was sent, and the next run can't know if the network
-// then held it up. Nor can it tell a date that jumped ahead from time that passed.
-test "however a run ends, the next keeps to the rate" {
-  set_time_limit(120s)
-  options = "--budget 10 --per 1m"
-  with_tool(() => {
-    _ = simulate(
-      except: [:slow, :late_request, :clock_jump],
-      () => crossfill("..#...#....", options),
-    )
-    expect crossfill("..#...#....#.....", options).exit_code == 1
-    expect_requests_apart(1m)
-  })
-}
-
 test "runs that start at once take the file in turn or are refused, and keep to the rate" {
   sketches = ["CA.", "D..", "CA."]
   options = "--budget 1 --per 1m --max-age 1h"
@@ -675,6 +437,6 @@ test "runs that start at once take the file in turn or are refused, and keep to 
 
     expect fill_of("CA.", options) == "CAB" and fill_of("D..", options) == "DOG"
     expect Peers.asked.size == 3
-    expect_requests_apart(1m)
+    expect Peers.gaps().all(gap => gap >= 1m)
   })
 }

@@ -45,7 +45,16 @@ pub Dictionary is Peers {
   }
 }
 
+// The times between its requests.
+pub fn Dictionary.gaps(self) -> List<Duration> {
+  List.filled_by(max(@times.size - 1, 0), i => @times[i + 1] - @times[i])
+}
+
+pub fn Dictionary.last_gap(self) -> Duration { @times[@times.size - 1] - @times[@times.size - 2] }
+
+// A sketch, and words that give it one fill.
 pub const ring = "CA.\n.#.\n.IN"
+pub const english = "CAB CAT COW TEN WIN OX"
 
 // The machine starts with one file, `ring`, which has that sketch.
 pub fn with_settings(settings: [Str], scene: fn()) {

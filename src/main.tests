@@ -1,16 +1,12 @@
 // These tests run the real main on a simulated machine, against a fake dictionary service.
-import server/scenarios {
-  CommandResult, Peers, checkpoint, peer_address, run_command, set_peer, start_command, wait,
-}
-import ./fake_service { Dictionary, Move, asking_to_wait, ring, with_settings, with_tool }
+import server/scenarios { CommandResult, Peers, checkpoint, peer_address, run_command, set_peer }
+import ./fake_service { Dictionary, Move, english, ring, with_settings, with_tool }
 import ./helpers {
   SmallSketch, SmallWord, dictionary_of, has_fill, is_fill_of, sketch_of, three_letter_words,
   whole_entries_of, words,
 }
 
 with scenarios
-
-const english = "CAB CAT COW TEN WIN OX"
 
 with Peers = Dictionary { entries: words(english) }
 
@@ -176,48 +172,6 @@ test "a service that fails isn't taken to have no words" {
 
         """,
     }
-  })
-}
-
-test "each failed lookup is explained once, even the last that the budget allows" {
-  with_tool(() => {
-    set_peer("dictionary", each(:status(500), :status(429), :drop))
-    run = run_command("--budget 2", input: "C..")
-    expect run.exit_code == 3
-    expect run.stderr.lines() is [first, waiting, second, "crossfill: used 2 of 2 requests"]
-      and [first, second].all(line => line.starts_with("crossfill: a lookup failed: "))
-      and waiting == "crossfill: trying again in 1s"
-  })
-}
-
-test "a wait that comes with an answer is explained, unless no lookup is left" {
-  Peers.script = [asking_to_wait(200, 90), asking_to_wait(200, 90)]
-  with_tool(() => {
-    run = run_command("ring --budget 10")
-    expect run.exit_code == 0
-      and run.stderr.lines()
-        == ["crossfill: waiting 90s, as the service asked", "crossfill: used 2 of 10 requests"]
-  })
-}
-
-test "--rate and --per set the pace" {
-  with_tool(() => {
-    _ = run_command("--budget 3 --rate 2 --per 10s", input: "..#...#....")
-    expect Peers.times[1] - Peers.times[0] < 1s and 10s <= Peers.times[2] - Peers.times[0] < 12s
-    expect run_command("ring --budget 9 --rate 2147483647 --per 8784h").exit_code == 0
-  })
-}
-
-test "a wait of more than 5 s for the rate limit is announced before it begins" {
-  Peers.entries = words("cab cot cut")
-  seconds = each(2, 5, 6, 8, 86400)
-  notice: Text = if seconds > 5 { "crossfill: waiting {seconds}s for the rate limit\n" } else { "" }
-  with_tool(() => {
-    run = start_command("--budget 6 --rate 2 --per {seconds}s", piped_input: "CA.#CO.#CU.".bytes)
-    wait(1s)
-    expect Peers.asked.size == 2 and run.stderr() == notice
-    expect run.wait_for_exit(1s * seconds) == 0 and run.stdout().starts_with("CAB#COT#CUT\n")
-    expect run.stderr() == "{notice}crossfill: used 3 of 6 requests\n"
   })
 }
 
