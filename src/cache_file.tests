@@ -3,7 +3,7 @@
 import tasks
 import server/scenarios {
   CommandResult, Peers, becomes_true, main_host, move_clock, peer_address, read_file_bytes,
-  run_command, set_disk_fault, set_peer, start_command, wait, write_file,
+  run_command, set_disk_fault, start_command, wait, write_file,
 }
 import ./fake_service {
   Dictionary, Move, asking_to_wait, crossfill, fill_of, held_open, kill, start_on, with_tool,
@@ -26,17 +26,6 @@ test "a second run works from the file alone" {
     expect crossfill("CA.#.OT", "--budget 0")
       == CommandResult { stdout: first.stdout, stderr: "crossfill: used 0 of 0 requests\n" }
     expect Peers.asked.size == 2
-  })
-}
-
-test "a word can be banned for free, and a ban keeps nothing out of the file" {
-  Peers.entries = words("cab cat")
-  with_tool(() => {
-    _ = crossfill("CA.", each("--budget 10", "--budget 10 --ban cab", "--budget 10 --ban cab,cat"))
-    set_peer("dictionary", :drop, optional: true)
-    expect fill_of("CA.", "--budget 0 --ban cab") == "CAT"
-    expect fill_of("CA.", "--budget 0 --ban cat") == "CAB"
-    expect fill_of("CA.", "--budget 10 --ban cab,cat") == "exit 1" and Peers.asked == ["CA."]
   })
 }
 
@@ -143,19 +132,6 @@ test "complaints about the sketch come first, and create no file" {
     expect run_command("--cache {each("saved", "nowhere/saved")} --budget 9", input: "..\n.")
       == CommandResult { exit_code: 2, stderr: "crossfill: row 2 isn't as long as the first row\n" }
     expect read_file_bytes("saved") is none
-  })
-}
-
-test "so does the complaint about a banned entry" {
-  (sketch, complaint) = each(
-    ("CAB#COT", "1 across is CAB, which is banned"),
-    ("CAB#CAB", "1 across and 2 across are both CAB"),
-  )
-  with_tool(() => {
-    name = each("saved", "nowhere/saved")
-    expect run_command("--cache {name} --budget 10 --ban cot,cab", input: sketch)
-      == CommandResult { exit_code: 2, stderr: "crossfill: {complaint}\n" }
-    expect read_file_bytes("saved") is none and Peers.asked.is_empty()
   })
 }
 

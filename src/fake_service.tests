@@ -65,6 +65,9 @@ pub fn with_tool(scene: fn()) {
   with_settings(["DICTIONARY_URL={peer_address("dictionary")}"], scene)
 }
 
+// The grid that a run printed, without the list of entries.
+pub fn picture_in(run: CommandResult) -> Text { run.stdout.cut_text("\n\n").0 }
+
 // ## Runs that share the cache file `saved`
 
 pub fn crossfill(sketch: Str, options: Str = "--budget 10") -> CommandResult {
