@@ -60,7 +60,7 @@ test "a slot that's answered doesn't broaden the lookup for the others" {
   })
 }
 
-test "saved words are pooled with this run's" {
+test "a word that a saved answer left out counts once this run is told of it" {
   with_tool(() => {
     Peers.entries = words("bat")
     expect fill_of("CA.") == "exit 1"

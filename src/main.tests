@@ -74,7 +74,7 @@ test "it lists every slot that the service has no words for" {
   })
 }
 
-test "a word that one answer left out and another listed is still a word" {
+test "a word that an earlier answer left out counts once a later one lists it" {
   Peers.entries = words("bat cat")
   Peers.script = [Move { entries: words("bat") }]
   with_tool(() => {
