@@ -152,6 +152,29 @@ test "a word can be banned for free, and a ban keeps nothing out of the file" {
   })
 }
 
+test "a ban on a word that the service has withdrawn takes nothing" {
+  Peers.entries = words("cab cat")
+  with_tool(() => {
+    _ = crossfill("...")
+    Peers.entries = words("cat")
+    _ = crossfill("CA.", "--budget 10 --max-age 0s")
+
+    clash = crossfill("CA.#CA.", "--budget 0 --ban cab")
+    expect clash.exit_code == 1 and clash.stdout.starts_with("The grid has no fill.\n")
+    expect clash.stdout.ends_with("\n  2 across: CA. (1 dead end)\n")
+
+    run = crossfill("CA.", "--budget 0 --ban cat")
+    expect run.exit_code == 1
+    expect run.stdout == """
+      The grid can't be filled from the words that aren't banned.
+
+      Only banned words:
+        1 across: CA.
+
+      """
+  })
+}
+
 // The first ban is generated. Each later one adds an entry of the last fill, as a setter would.
 test "with a ban it fills the grids that the model can from the rest, by the same requests" (
   rows: SmallSketch,

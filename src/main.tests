@@ -1,6 +1,8 @@
 // These tests run the real main on a simulated machine, against a fake dictionary service.
 // There are more in ban.tests, cache_file.tests and waits.tests.
-import server/scenarios { CommandResult, Peers, checkpoint, peer_address, run_command, set_peer }
+import server/scenarios {
+  CommandResult, Peers, checkpoint, peer_address, run_command, set_peer, write_file,
+}
 import ./fake_service { Dictionary, Move, english, picture_in, ring, with_settings, with_tool }
 import ./helpers {
   SmallSketch, SmallWord, dictionary_of, has_fill, is_fill_of, sketch_of, three_letter_words, words,
@@ -193,6 +195,22 @@ test "bad input costs no requests" {
       expect run_command("ring {options}").exit_code == 2
     }
 
+    expect Peers.asked.is_empty()
+  })
+}
+
+test "an option that's out of range, or a second sketch, is bad input, and is named" {
+  (options, named) = each(
+    ("--budget 10 --rate 2147483648", "--rate"),
+    ("--budget 10 --per 8785h", "8784h"),
+    ("--budget 2.5", "--budget"),
+    ("--budget 10 monday tuesday", "GRID"),
+  )
+  with_tool(() => {
+    write_file("monday", "CA.\n")
+    write_file("tuesday", "CO.\n")
+    run = run_command(options, input: "CA.\n")
+    expect (run.exit_code, run.stdout) == (2, "") and run.stderr.contains(named)
     expect Peers.asked.is_empty()
   })
 }

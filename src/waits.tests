@@ -2,12 +2,12 @@
 // says of its waits. lookups.tests has the growing wait after a failure, and pace.tests the window.
 import time
 import server/scenarios {
-  Behavior, Peers, becomes_true, move_clock, run_command, set_disk_fault, set_peer,
+  Behavior, CommandResult, Peers, becomes_true, move_clock, run_command, set_disk_fault, set_peer,
   set_peer_behavior, start_command, wait,
 }
 import ./fake_service {
-  Dictionary, Move, asking_to_wait, crossfill, english, fill_of, held_open, kill, start_on,
-  with_tool,
+  Dictionary, Move, asking_to_wait, crossfill, english, fill_of, held_open, kill, picture_in,
+  start_on, with_tool,
 }
 import ./helpers { words }
 
@@ -114,6 +114,15 @@ test "a wait is kept whatever it came with, and whatever --max-age is" {
   })
 }
 
+test "only a response's first Retry-After is read" {
+  Peers.script = [Move { status: 429, headers: [("retry-after", "2"), ("retry-after", "60")] }]
+  with_tool(() => {
+    run = run_command("--budget 10", input: "CA.")
+    expect run.stderr.lines().has("crossfill: trying again in 2s")
+    expect picture_in(run) == "CAB" and Peers.asked.size == 2 and Peers.last_gap().seconds() == 2
+  })
+}
+
 test "a run that's killed in a wait leaves the rest of it to the next" {
   Peers.script = [asking_to_wait(429, 90)]
   with_tool(() => {
@@ -197,6 +206,36 @@ test "any longer wait is a failed service, whatever it came with and whatever bu
   })
 }
 
+test "a mistaken wait is explained ahead of its failure, and the report has all that was learned" {
+  Peers.entries = words("ox")
+  Peers.script = [Move {}, Move {}, asking_to_wait(429, 2678401)]
+  with_tool(() => {
+    expect run_command("--budget 10 --ban ox", input: "O.#Q.#C..") == CommandResult {
+      exit_code: 4,
+      stdout: """
+        Gave up: the dictionary service failed.
+
+        No possible words:
+          2 across: Q.
+
+        Only banned words:
+          1 across: O.
+
+        Not answered:
+          3 across: C..
+
+        """,
+      stderr: """
+        {mistake}
+        crossfill: a lookup failed: the service is busy
+        crossfill: the dictionary service failed: its Retry-After is too long
+        crossfill: used 3 of 10 requests
+
+        """,
+    }
+  })
+}
+
 test "a mistaken wait that comes with the last answer doesn't spoil the run" {
   retry_after: Text = each("2678401", "9".repeat(40))
   Peers.script = [Move { headers: [("retry-after", retry_after)] }]
@@ -255,6 +294,18 @@ test "a wait of more than 5 s for the rate limit is announced before it begins" 
     expect Peers.asked.size == 2 and run.stderr() == notice
     expect run.wait_for_exit(1s * seconds) == 0 and run.stdout().starts_with("CAB#COT#CUT\n")
     expect run.stderr() == "{notice}crossfill: used 3 of 6 requests\n"
+  })
+}
+
+test "the wait for the rate limit is what's left after the one that the service asked for" {
+  (seconds, rest) = each((3, "crossfill: waiting 7s for the rate limit\n"), (6, ""))
+  Peers.entries = words("cab cot")
+  Peers.script = [asking_to_wait(200, seconds)]
+  with_tool(() => {
+    run = run_command("--budget 10 --per 10s", input: "CA.#CO.")
+    asked = "crossfill: waiting {seconds}s, as the service asked\n"
+    expect run.stderr == "{asked}{rest}crossfill: used 2 of 10 requests\n"
+    expect picture_in(run) == "CAB#COT" and Peers.last_gap().seconds() == 10
   })
 }
 
