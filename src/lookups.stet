@@ -1,11 +1,11 @@
 // Spends the budget: every request to the service is made here.
 import backoff
 import rate_limit
-import system
 import web
 import ./cache { Cache }
 import ./cache_file { CacheFile, NotSaved }
 import ./history { Earlier }
+import ./messages { say }
 import ./pace { Pace, count_recent, is_mistaken, longest_wait_days, read_clock }
 import ./pattern { agrees, fits, is_pattern, is_word }
 import ./plan
@@ -206,21 +206,19 @@ spec fn ends_so_far() -> List<MonotonicTime> {
 type Setbacks { count: Int = 0, outages: Int = 0, delay: Duration = 0s }
 
 fn Setbacks.add(edit self, why: Str, asked_wait: Duration?) {
-  Log.line("crossfill: a lookup failed: {system.unquoted_line(why)}")
+  say("a lookup failed: {why}")
   @count += 1
   @delay = max(asked_wait else 0s, backoff.delay_after(@count, first: 1s, longest: 1m))
 }
 
 fn Setbacks.explain_delay(self) {
   if @count > 0 {
-    Log.line("crossfill: trying again in {@delay}")
+    say("trying again in {@delay}")
   } else if @delay > 0s {
-    Log.line("crossfill: waiting {@delay}, as the service asked")
+    say("waiting {@delay}, as the service asked")
   }
 }
 
 fn explain_mistaken_wait() {
-  Log.line(
-    "crossfill: the service asked for a wait of over {longest_wait_days} days, which is a mistake"
-  )
+  say("the service asked for a wait of over {longest_wait_days} days, which is a mistake")
 }

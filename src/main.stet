@@ -6,7 +6,6 @@ import cli
 import client
 import io
 import rate_limit
-import system
 import web
 import ./ban { Banned, Words }
 import ./cache_file { CacheFile, NotSaved, Unusable }
@@ -14,6 +13,7 @@ import ./fill { Attempt }
 import ./grid
 import ./history { Earlier, is_cache_of }
 import ./lookups { Limits }
+import ./messages { say }
 import ./report
 import ./service
 
@@ -221,8 +221,6 @@ fn run(options: Options) -> Exit {
 
   exit_for(attempt)
 }
-
-fn say(message: Str) { Log.line("crossfill: {system.unquoted_line(message)}") }
 
 spec fn documented_code(exit: Exit) -> Int {
   match exit {

@@ -5,6 +5,7 @@
 // starts, and one that was slow to connect would then arrive together with the next.
 import rate_limit { Window, WindowLimit, micros_of }
 import tasks
+import ./messages { say }
 
 pub const longest_wait_days = 31
 const longest_silent_wait = 5s
@@ -96,7 +97,7 @@ pub fn Pace.wait_for_turn(self) {
     } else if @window.remaining(@limit, now) == 0 {
       until_refill = @window.time_until_refill(@limit, now)
       if until_refill > longest_silent_wait {
-        Log.line("crossfill: waiting {until_refill.round_up(1s)} for the rate limit")
+        say("waiting {until_refill.round_up(1s)} for the rate limit")
       }
 
       until_refill
