@@ -1,19 +1,14 @@
 // Spends the budget: every request to the service is made here.
-import backoff
 import rate_limit
 import web
 import ./cache { Cache }
 import ./cache_file { CacheFile, NotSaved }
 import ./history { Earlier }
-import ./messages { say }
-import ./pace { Pace, count_recent, is_mistaken, longest_wait_days, read_clock }
+import ./pace { Pace, count_recent, read_clock }
 import ./pattern { agrees, fits, is_pattern, is_word }
 import ./plan
 import ./service { Reply, Service }
-
-// How many times in a row the service may be down before it's given up on. Being busy doesn't
-// count.
-const max_outages = 4
+import ./setbacks { Setbacks }
 
 pub data Limits { budget: Size, rate: rate_limit.WindowLimit } where rate.n >= 1
 
@@ -112,7 +107,7 @@ pub fn gather(
 
   var cache = copy earlier.cache, waiting = patterns.filter(wanted => not cache.knows(wanted))
   var requests: Size = 0, pace = Pace.resume(limits.rate, earlier.ends, earlier.paused_until)
-  var setbacks = Setbacks { delay: (earlier.paused_until - read_clock()).round_up(1s) }
+  var setbacks = Setbacks.new()
   while not waiting.is_empty() {
     invariant every wanted in waiting { patterns.has(wanted) and not cache.knows(wanted) }
     invariant every wanted in patterns { waiting.has(wanted) or cache.knows(wanted) }
@@ -121,7 +116,7 @@ pub fn gather(
       cache.confirms(word) == (is_listed(earlier, word) and is_word(word))
     }
 
-    invariant waiting.is_empty() or not was_told_to_wait_too_long()
+    invariant not was_told_to_wait_too_long()
     invariant requests <= limits.budget
     invariant requests == Service.ask.calls.size and web.Http.send.calls.size <= requests
     invariant pace.paused_until >= earlier.paused_until and (file is none) == (old file is none)
@@ -132,34 +127,21 @@ pub fn gather(
 
     if requests == limits.budget { return Gathered { cache, requests, stop: :budget_spent } }
 
-    setbacks.explain_delay()
     pace.wait_for_turn()
     wanted = plan.next_lookup(waiting, limits.budget - requests)
     requests += 1
     Exchange { reply, end, .. } = exchange(dictionary, wanted, edit file)
-    if is_mistaken(reply.wait()) { explain_mistaken_wait() }
-    match reply {
-      :words(words, wait) => {
-        cache.store(wanted, words)
-        waiting.retain(other => not fits(wanted, other))
-        setbacks = Setbacks { delay: wait else 0s }
-      }
-      :busy(wait) => setbacks.add("the service is busy", wait)
-      :down(why, wait) => {
-        setbacks.add(why, wait)
-        setbacks.outages += 1
-        if setbacks.outages == max_outages {
-          return Gathered { cache, requests, stop: :service_failed(why) }
-        }
-      }
-      :refused(why, _) => return Gathered { cache, requests, stop: :service_failed(why) }
+    setbacks.note(reply)
+    if reply is :words(words, _) {
+      cache.store(wanted, words)
+      waiting.retain(other => not fits(wanted, other))
+      if waiting.is_empty() { break }
     }
 
-    if is_mistaken(reply.wait()) and not waiting.is_empty() {
-      return Gathered { cache, requests, stop: :service_failed("its Retry-After is too long") }
+    match setbacks.next_step(reply) {
+      :go_on(pause) => pace.count_request(end, pause)
+      :give_up(why) => return Gathered { cache, requests, stop: :service_failed(why) }
     }
-
-    pace.count_request(end, pause: setbacks.delay)
   }
 
   Gathered { cache, requests, stop: :all_answered }
@@ -199,26 +181,4 @@ spec fn was_told_to_wait_too_long() -> Bool {
 
 spec fn ends_so_far() -> List<MonotonicTime> {
   exchange.calls.map(call => call.result?.end else MonotonicTime.distant_future())
-}
-
-// The requests that have gone unanswered since the last answer, and how long to wait before the
-// next.
-type Setbacks { count: Int = 0, outages: Int = 0, delay: Duration = 0s }
-
-fn Setbacks.add(edit self, why: Str, asked_wait: Duration?) {
-  say("a lookup failed: {why}")
-  @count += 1
-  @delay = max(asked_wait else 0s, backoff.delay_after(@count, first: 1s, longest: 1m))
-}
-
-fn Setbacks.explain_delay(self) {
-  if @count > 0 {
-    say("trying again in {@delay}")
-  } else if @delay > 0s {
-    say("waiting {@delay}, as the service asked")
-  }
-}
-
-fn explain_mistaken_wait() {
-  say("the service asked for a wait of over {longest_wait_days} days, which is a mistake")
 }

@@ -1,4 +1,4 @@
-// When the next request may be sent.
+// When the next request may be sent. Every wait is announced and sat out here.
 //
 // The service counts a request when it arrives, which may be at any time until its answer does. So
 // a request is counted from when it ends. A `rate_limit.Limiter` would count it from when it
@@ -10,11 +10,33 @@ import ./messages { say }
 pub const longest_wait_days = 31
 const longest_silent_wait = 5s
 
-// `ends` has the time at which each request so far ended.
+// A time without requests, apart from any that the rate limit calls for.
+pub type Pause =
+  | asked(Duration)  // The service asked for it with an answer, or in an earlier run.
+  | retry(Duration)  // The last request failed.
+
+pub const no_pause: Pause = :asked(0s)
+
+pub fn Pause.length(self) -> Duration {
+  match self {
+    :asked(length) | :retry(length) => length
+  }
+}
+
+fn Pause.announce(self) {
+  match self {
+    :asked(length) => if length > 0s { say("waiting {length}, as the service asked") }
+    :retry(length) => say("trying again in {length}")
+  }
+}
+
+// `ends` has the time at which each request so far ended. `pause` is the one that comes before the
+// next, as the setter is told of it.
 pub type Pace {
   pub readonly limit: WindowLimit,
   pub readonly ends: ProofOnly<List<MonotonicTime>>,
   pub readonly paused_until: MonotonicTime,
+  pause: Pause = no_pause,
   window: Window,
 }
   claim @window.is_well_formed(@limit) and @window.last_seen_micros() <= micros_of(@paused_until)
@@ -54,7 +76,7 @@ pub fn Pace.resume(limit: WindowLimit, ends: [MonotonicTime], paused_until: Mono
   for done, end in latest {
     invariant pace.limit == limit and pace.ends == latest[..done]
 
-    pace.count_request(end, pause: 0s)
+    pace.count_request(end, no_pause)
   }
 
   prove every now: MonotonicTime {
@@ -63,7 +85,12 @@ pub fn Pace.resume(limit: WindowLimit, ends: [MonotonicTime], paused_until: Mono
     latest_are_enough(ends, ends.size - latest.size, now, limit)
   }
 
-  Pace { ..pace, ends: proof_only(ends), paused_until: max(pace.paused_until, paused_until) }
+  Pace {
+    ..pace,
+    ends: proof_only(ends),
+    paused_until: max(pace.paused_until, paused_until),
+    pause: :asked((paused_until - read_clock()).round_up(1s)),
+  }
 }
 
 // If a request that's left out is still being counted, then so are all of the later ones.
@@ -83,6 +110,7 @@ proof fn latest_are_enough(
   }
 }
 
+// Sits out the pause, and then whatever is left to wait for the rate limit.
 pub fn Pace.wait_for_turn(self) {
   claim if succeeds {
     last read_clock() returned now
@@ -90,6 +118,7 @@ pub fn Pace.wait_for_turn(self) {
       and count_recent(@ends, now, @limit) < @limit.n
   }
 
+  @pause.announce()
   loop {
     now = read_clock()
     wait = if now < @paused_until {
@@ -110,9 +139,9 @@ pub fn Pace.wait_for_turn(self) {
 }
 
 // Counts a request that had its turn, and allows no other until `pause` after its end.
-pub fn Pace.count_request(edit self, end: MonotonicTime, pause: Duration) {
+pub fn Pace.count_request(edit self, end: MonotonicTime, pause: Pause) {
   claim @limit == old @limit and @ends == old @ends + [end]
-  claim @paused_until >= old @paused_until and @paused_until >= end + pause
+  claim @paused_until >= old @paused_until and @paused_until >= end + pause.length()
 
   spec earlier = @window
   if @window.try_take(@limit, end) is not :allowed { panic("a request was sent out of turn") }
@@ -124,5 +153,6 @@ pub fn Pace.count_request(edit self, end: MonotonicTime, pause: Duration) {
   }
 
   @ends = proof_only(@ends + [end])
-  @paused_until = max(@paused_until, end + max(pause, 0s))
+  @paused_until = max(@paused_until, end + max(pause.length(), 0s))
+  @pause = pause
 }

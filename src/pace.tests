@@ -6,7 +6,7 @@ fn starts_of(count: Size, limit: WindowLimit, takes: Duration) -> List<Int> {
     pace.wait_for_turn()
     starts.push((read_clock() - first).ms())
     _ = tasks.sleep(takes)
-    pace.count_request(read_clock(), pause: 0s)
+    pace.count_request(read_clock(), no_pause)
   }
 
   starts
@@ -25,7 +25,7 @@ test "a high limit is kept too, and nearly all of it is used" {
 
 test "a pause that's too long to count doesn't wrap round to none" {
   var pace = Pace.new(WindowLimit { n: 2, per: 1s })
-  pace.count_request(read_clock(), pause: forever)
+  pace.count_request(read_clock(), :asked(forever))
   expect pace.paused_until > read_clock() + 8784h
 }
 
