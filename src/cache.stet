@@ -53,15 +53,11 @@ pub fn Cache.store(edit self, asked: [u8], words: [List<u8>]) {
 // didn't.
 pub spec fn Cache.denies(self, word: [u8]) -> Bool { @knows(word) and not @confirms(word) }
 
-// Whether the answers show that no other words fit the pattern.
-pub spec fn Cache.has_only(self, words: [List<u8>], wanted: [u8]) -> Bool {
+// Whether the answers show that the only words that fit the pattern are those that pass the test.
+pub spec fn Cache.has_only(self, wanted: [u8], passes: fn(List<u8>) -> Bool) -> Bool {
   @knows(wanted) and every word: List<u8> {
-    if @confirms(word) and agrees(wanted, word) { words.has(word) }
+    if @confirms(word) and agrees(wanted, word) { passes(word) }
   }
-}
-
-pub spec fn Cache.has_no_word_for(self, wanted: [u8]) -> Bool {
-  @knows(wanted) and every word: List<u8> { not (@confirms(word) and agrees(wanted, word)) }
 }
 
 // The words that fit a pattern, or none if only the service could say.
@@ -72,7 +68,7 @@ pub fn Cache.words_for(self, wanted: [u8]) -> List<List<u8>>? {
   }
 
   // No word is lost, so an empty list means that the service has none.
-  claim if result is some(words) { @has_only(words, wanted) }
+  claim if result is some(words) { @has_only(wanted, word => words.has(word)) }
 
   if not @knows(wanted) { return none }
 

@@ -3,13 +3,13 @@ import web
 import ./ban { Banned }
 import ./cache { Cache }
 import ./cache_file { CacheFile, NotSaved }
-import ./candidates { Candidates }
 import ./grid { Grid, Slot }
 import ./history { Earlier }
 import ./lookups { Limits, Stop, was_answered, is_listed }
 import ./pattern { agrees, fits, is_word }
 import ./search { has_dead_end }
 import ./service { Service }
+import ./supply { Supply, slots_lacking }
 
 pub type Outcome =
   | filled(letters: List<u8>)
@@ -159,12 +159,12 @@ spec fn fits_a_slot(puzzle: Grid, word: [u8]) -> Bool {
 fn solve(puzzle: Grid, banned: Banned, cache: Cache) -> Outcome {
   claim if result is :filled(letters) { is_valid(puzzle, banned, cache, letters) }
   claim if result is :lacks_words(wordless, _, _) {
-    every slot in wordless { cache.has_no_word_for(slot.read(puzzle.letters)) }
+    every slot in wordless { cache.has_only(slot.entry_in(puzzle.letters), _ => false) }
   }
 
   claim if result is :lacks_words(_, only_banned, _) {
     every slot in only_banned {
-      has_only_or_banned(cache, banned, [], slot.entry_in(puzzle.letters))
+      cache.has_only(slot.entry_in(puzzle.letters), word => banned.has(word))
     }
   }
 
@@ -179,108 +179,54 @@ fn solve(puzzle: Grid, banned: Banned, cache: Cache) -> Outcome {
   }
 
   claim (result is :lacks_words(_, _, unanswered) and unanswered.size > 0)
-    == any slot in puzzle.slots { not cache.knows(slot.read(puzzle.letters)) }
+    == any slot in puzzle.slots { not cache.knows(slot.entry_in(puzzle.letters)) }
 
   // No slot that's known to have no words goes unlisted.
   claim every slot in puzzle.slots {
-    if cache.words_for(slot.read(puzzle.letters)) returns some([]) {
+    if cache.words_for(slot.entry_in(puzzle.letters)) returns some([]) {
       result is :lacks_words(wordless, _, _) and wordless.has(slot)
     }
   }
 
   claim if result is :words_clash(_, _) | :lacks_words(_, _, []) {
-    every letters: List<u8> {
-      if puzzle.is_completed_by(letters) {
-        any slot in puzzle.slots {
-          cache.denies(slot.entry_in(letters))
-            or (result.rests_on_ban() and banned.has(slot.entry_in(letters)))
-        }
-      }
-    }
+    has_no_fill(puzzle, banned, cache, result.rests_on_ban())
   }
 
-  var candidates = List<Candidates>(), wordless = List<Slot>(), unanswered = List<Slot>()
-  var only_banned = List<Slot>(), ban_took_words = false
-  for done, slot in puzzle.slots {
-    invariant candidates.size + wordless.size + only_banned.size + unanswered.size == done
-    invariant every each in wordless {
-      puzzle.slots.has(each) and cache.has_no_word_for(each.read(puzzle.letters))
-    }
+  supplies = supply.for_slots(puzzle, banned, cache)
+  if supplies.any(each => each is :lacking(_)) {
+    wordless = slots_lacking(:wordless, puzzle.slots, supplies)
+    only_banned = slots_lacking(:only_banned, puzzle.slots, supplies)
+    unanswered = slots_lacking(:unanswered, puzzle.slots, supplies)
+    proof lacks_leave_no_fill(puzzle, banned, cache, wordless, only_banned)
+    return :lacks_words(wordless, only_banned, unanswered)
+  }
 
-    invariant every each in only_banned {
-      puzzle.slots.has(each)
-        and has_only_or_banned(cache, banned, [], each.entry_in(puzzle.letters))
-    }
+  search_in(supplies, puzzle, banned, cache)
+}
 
-    invariant if ban_took_words {
-      takes_a_word(puzzle, banned, cache)
-    } else {
-      only_banned.size == 0
-    }
-
-    invariant every each in puzzle.slots[..done] {
-      if cache.words_for(each.read(puzzle.letters)) returns some([]) { wordless.has(each) }
-    }
-
-    invariant (unanswered.size > 0)
-      == any i in 0..done { not cache.knows(puzzle.slots[i].read(puzzle.letters)) }
-    invariant if candidates.size == done {
-      every i in 0..done {
-        wanted = puzzle.slots[i].entry_in(puzzle.letters)
-        has_only_or_banned(cache, banned, candidates[i].listed, wanted)
-          and (ban_took_words or cache.has_only(candidates[i].listed, wanted))
-      }
-    }
-
-    match cache.words_for(slot.read(puzzle.letters)) {
-      none => unanswered.push(slot)
-      some([]) => wordless.push(slot)
-      some(words) => {
-        count = words.size
-        var allowed = take words
-        allowed.retain(word => not banned.has(word))
-        if allowed.size < count { ban_took_words = true }
-        if allowed.is_empty() {
-          only_banned.push(slot)
-        } else {
-          candidates.push(Candidates.of(slot.squares.size, allowed))
-        }
-      }
-    }
+// The search is only trusted to propose a fill, which is then checked.
+fn search_in(take supplies: List<Supply>, puzzle: Grid, banned: Banned, cache: Cache) -> Outcome {
+  proved require supply.are_shown_by(supplies, puzzle, banned, cache)
+  proved require every each in supplies { each is :words(_, _) }
+  claim match result {
+    :filled(letters) => is_valid(puzzle, banned, cache, letters)
+    :lacks_words(_, _, _) => false
+    :words_clash(dead_ends, ban_took_words) => dead_ends.size == puzzle.slots.size
+      and has_dead_end(dead_ends)
+      and has_no_fill(puzzle, banned, cache, ban_took_words)
+      and (not ban_took_words or takes_a_word(puzzle, banned, cache))
   }
 
   proof entries_agree(puzzle)
-  prove every slot in wordless {
-    every letters: List<u8> {
-      if puzzle.is_completed_by(letters) { cache.denies(slot.entry_in(letters)) }
-    }
-  } by {
-    prove cache.has_no_word_for(slot.entry_in(puzzle.letters))
+  ban_took_words = supplies.any(each => each is :words(_, true))
+  candidates = supply.candidates_in(supplies)
+  prove every index, slot in puzzle.slots {
+    cache.has_only(
+      slot.entry_in(puzzle.letters),
+      word => candidates[index].listed.has(word) or (ban_took_words and banned.has(word)),
+    )
   }
 
-  prove every slot in only_banned {
-    every letters: List<u8> {
-      if puzzle.is_completed_by(letters) {
-        cache.denies(slot.entry_in(letters)) or banned.has(slot.entry_in(letters))
-      }
-    }
-  } by {
-    prove has_only_or_banned(cache, banned, [], slot.entry_in(puzzle.letters))
-  }
-
-  prove if only_banned.size > 0 {
-    every letters: List<u8> {
-      if puzzle.is_completed_by(letters) {
-        any slot in puzzle.slots {
-          cache.denies(slot.entry_in(letters)) or banned.has(slot.entry_in(letters))
-        }
-      }
-    }
-  } by {
-    prove puzzle.slots.has(only_banned[0])
-  }
-
-  if candidates.size < puzzle.slots.size { return :lacks_words(wordless, only_banned, unanswered) }
   match search.run(puzzle, candidates) {
     :impossible(dead_ends) => :words_clash(dead_ends, ban_took_words)
     :filled(letters) => {
@@ -290,11 +236,28 @@ fn solve(puzzle: Grid, banned: Banned, cache: Cache) -> Outcome {
   }
 }
 
-// Whether the answers show that any other word that fits the pattern is banned.
-spec fn has_only_or_banned(cache: Cache, banned: Banned, words: [List<u8>], wanted: [u8]) -> Bool {
-  cache.knows(wanted) and every word: List<u8> {
-    if cache.confirms(word) and agrees(wanted, word) { words.has(word) or banned.has(word) }
+proof fn lacks_leave_no_fill(
+  puzzle: Grid,
+  banned: Banned,
+  cache: Cache,
+  wordless: [Slot],
+  only_banned: [Slot],
+) {
+  require every slot in wordless {
+    puzzle.slots.has(slot) and cache.has_only(slot.entry_in(puzzle.letters), _ => false)
   }
+
+  require every slot in only_banned {
+    puzzle.slots.has(slot)
+      and cache.has_only(slot.entry_in(puzzle.letters), word => banned.has(word))
+  }
+
+  claim if wordless.size > 0 { has_no_fill(puzzle, banned, cache, false) }
+  claim if only_banned.size > 0 { has_no_fill(puzzle, banned, cache, true) }
+
+  entries_agree(puzzle)
+  if wordless.size > 0 { prove puzzle.slots.has(wordless[0]) }
+  if only_banned.size > 0 { prove puzzle.slots.has(only_banned[0]) }
 }
 
 spec fn takes_a_word(puzzle: Grid, banned: Banned, cache: Cache) -> Bool {
@@ -307,6 +270,19 @@ proof fn entries_agree(puzzle: Grid) {
       every slot in puzzle.slots {
         agrees(slot.entry_in(puzzle.letters), slot.entry_in(letters))
           and every letter in slot.entry_in(letters) { 'A' <= letter <= 'Z' }
+      }
+    }
+  }
+}
+
+// Whether every way to complete the grid has an entry that the answers deny. If it `rests_on_ban`,
+// one that's banned will do too.
+spec fn has_no_fill(puzzle: Grid, banned: Banned, cache: Cache, rests_on_ban: Bool) -> Bool {
+  every letters: List<u8> {
+    if puzzle.is_completed_by(letters) {
+      any slot in puzzle.slots {
+        cache.denies(slot.entry_in(letters))
+          or (rests_on_ban and banned.has(slot.entry_in(letters)))
       }
     }
   }
