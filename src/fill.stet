@@ -56,19 +56,12 @@ pub fn attempt(
 
   claim if lookups.gather failed NotSaved { .. } { fails NotSaved { .. } }
 
-  // Every entry is listed in the last answer on it, and the sketch's own squares haven't changed.
-  claim if succeeds and result.outcome is :filled(letters) {
-    agrees(puzzle.letters, letters)
-      and every slot in puzzle.slots { is_listed(earlier, slot.read(letters)) }
-  }
+  // A fill keeps the sketch's own squares, has a capital in every blank, and has no entry twice.
+  claim if succeeds and result.outcome is :filled(letters) { puzzle.is_completed_by(letters) }
 
-  // No two entries are the same word.
+  // Every entry is listed in the last answer on it.
   claim if succeeds and result.outcome is :filled(letters) {
-    every later in 0..puzzle.slots.size {
-      every first in 0..later {
-        puzzle.slots[first].read(letters) != puzzle.slots[later].read(letters)
-      }
-    }
+    every slot in puzzle.slots { is_listed(earlier, slot.entry_in(letters)) }
   }
 
   // No entry is banned.
@@ -98,16 +91,13 @@ pub fn attempt(
   // word for it.
   claim if succeeds and result.outcome is :lacks_words(wordless, _, _) {
     every slot in wordless {
-      was_answered(earlier, slot.read(puzzle.letters)) and every word: List<u8> {
-        if is_word(word) and agrees(slot.read(puzzle.letters), word) {
+      was_answered(earlier, slot.entry_in(puzzle.letters)) and every word: List<u8> {
+        if is_word(word) and agrees(slot.entry_in(puzzle.letters), word) {
           not is_listed(earlier, word)
         }
       }
     }
   }
-
-  // No square is left blank, and none becomes a block.
-  claim if succeeds and result.outcome is :filled(letters) { puzzle.is_completed_by(letters) }
 
   // If everything was answered and there's no fill, then however the grid is completed without a
   // repeat, one of its entries is a word that the service was asked for, and doesn't list. Only an

@@ -19,7 +19,7 @@ pub fn Slot.read(self, letters: [u8]) -> List<u8> {
   @squares.map(square => letters[square])
 }
 
-// The same for claims, which may be about a `letters` of any size.
+// The same for claims, which use this and not `read`, as it has a value for `letters` of any size.
 pub spec fn Slot.entry_in(self, letters: [u8]) -> List<u8> {
   @squares.map(square => letters.get(square) else block)
 }
