@@ -3,10 +3,11 @@
 // It places a word in the slot with the fewest candidates, and then drops every candidate that a
 // crossing slot can no longer agree with. If that leaves a slot with none, or leaves too few for
 // every slot to have a different one, it takes the word back.
-// When a slot has no word left to try, it goes back to the latest choice that's to blame, since
-// trying other words in an unrelated corner would only meet the same dead end again.
+// When a slot has no word left to try, it goes back to the latest of its causes, which are the
+// choices that ruled out its words. Trying other words in an unrelated corner would only meet the
+// same dead end again.
 //
-// A choice anywhere in the grid can share the blame, just by using up a word. After going back to
+// A choice anywhere in the grid can be a cause, just by using up a word. After going back to
 // one of those, the slot that was stuck goes next, whatever its number of candidates. If it's stuck
 // either way, that then shows without trying every mix of the choices in between.
 //
@@ -102,14 +103,14 @@ fn find_crossings(slots: [Slot]) -> List<List<Crossing>> {
 // ## The search
 
 // A slot that's being tried, with its next word last in `untried`. Undoing the trail down to
-// `trail_size` takes back the word that it has now. `blame` has the earlier choices that ruled out
+// `trail_size` takes back the word that it has now. `causes` has the earlier choices that ruled out
 // its other words.
-type Choice { slot: Size, untried: List<List<u8>>, trail_size: Size, blame: Causes }
+type Choice { slot: Size, untried: List<List<u8>>, trail_size: Size, causes: Causes }
   claim every word in @untried { word.size > 0 and is_word(word) }
 
 // `matching` has a different candidate for each slot, so once every slot is down to one, no two are
 // the same. It needs no undoing, since taking a word back only gives the slots more candidates.
-// `takers` has the choices that have been blamed for a repeat.
+// `repeat_causes` has the choices that have been among the causes of a repeat.
 type Search {
   crossings: List<List<Crossing>>,
   is_fixed: List<Bool>,
@@ -117,7 +118,7 @@ type Search {
   matching: Matching = Matching.new(),
   dead_ends: List<Int>,
   choices: List<Choice> = [],
-  takers: Causes = BitSet.new(),
+  repeat_causes: Causes = BitSet.new(),
   patience: Patience,
   has_restarted: Bool = false,
   task: ProofOnly<Task>,
@@ -154,13 +155,13 @@ fn Search.fill(edit self) -> Bool {
 
   slots = List<Size>.filled_by(@board.states.size, slot => slot)
   if @propagate(slots) is some(emptied) {
-    proof nothing_is_to_blame(@task, @path, @board.states[emptied].causes)
+    proof no_cause_leaves_no_fill(@task, @path, @board.states[emptied].causes)
     return false
   }
 
   // The setter's own entries go first, so that it's never one of them that's left without a word.
   if @share_out(slots.sorted_by(slot => not @is_fixed[slot])) is some(causes) {
-    proof nothing_is_to_blame(@task, @path, causes)
+    proof no_cause_leaves_no_fill(@task, @path, causes)
     return false
   }
 
@@ -175,7 +176,7 @@ fn Search.fill(edit self) -> Bool {
       continue
     }
 
-    @takers.remove(@choices.size)
+    @repeat_causes.remove(@choices.size)
     untried = @ranked_words(slot).reversed()
     spec state = @board.states[slot]
     proof still_covers(@task, @path, @path, state.causes, slot, state.candidates.listed, untried)
@@ -183,21 +184,21 @@ fn Search.fill(edit self) -> Bool {
       slot,
       untried,
       trail_size: @board.trail.size,
-      blame: @board.states[slot].causes,
+      causes: @board.states[slot].causes,
     })
 
     while not @place_next_word() {
       invariant identical(@task, old @task) and @path.size == @choices.size - 1 and @can_go_back()
       invariant has_dead_end(@dead_ends) or @has_own_word_to_try()
 
-      Choice { blame, .. } = @choices.remove(@choices.size - 1)
-      culprit = blame.list().last() else {
-        proof nothing_is_to_blame(@task, @path, blame)
+      Choice { causes, .. } = @choices.remove(@choices.size - 1)
+      latest = causes.list().last() else {
+        proof no_cause_leaves_no_fill(@task, @path, causes)
         return false
       }
 
-      if @takers.has(culprit) { stuck = slot }
-      @go_back(culprit, blame)
+      if @repeat_causes.has(latest) { stuck = slot }
+      @go_back(latest, causes)
     }
   }
 
@@ -209,15 +210,18 @@ fn Search.fill(edit self) -> Bool {
 fn Search.go_back(edit self, depth: Size, causes: Causes) {
   require depth < @choices.size
   proved require @path.size == @choices.size and @can_go_back() and @task.rules_out(@path, causes)
-  proved require every later in depth + 1..@path.size { not blames(causes, later) }
+  proved require every later in depth + 1..@path.size { not is_cause(causes, later) }
   claim @choices.size == depth + 1 and @path.size == depth and @can_go_back()
-  claim identical(@choices[depth], Choice { ..(old @choices)[depth], blame: @choices[depth].blame })
+  claim identical(@choices[depth], Choice {
+    ..(old @choices)[depth],
+    causes: @choices[depth].causes,
+  })
 
   spec was = @choices[depth]
   @choices.truncate(depth + 1)
-  @choices[depth].blame.add_all(causes)
-  @choices[depth].blame.remove(depth)
-  proof word_can_go(@task, @path, depth, causes, was.untried, was.blame, @choices[depth].blame)
+  @choices[depth].causes.add_all(causes)
+  @choices[depth].causes.remove(depth)
+  proof word_can_go(@task, @path, depth, causes, was.untried, was.causes, @choices[depth].causes)
   @path = proof_only(@path[..depth])
 
   // With no earlier choice left to change, the word is out for good. That's how a grid is shown to
@@ -267,13 +271,13 @@ fn Search.hardest_open_slot(self) -> Size? {
     slot < @board.states.size and not @board.states[slot].is_placed
   }
 
-  var hardest: Size? = none, least_room = 0.0
+  var hardest: Size? = none, least_spare = 0.0
   for slot, state in @board.states {
     if state.is_placed { continue }
-    room = F64(state.candidates.count() - 1) / F64(@dead_ends[slot] + 1)
-    if hardest is none or room < least_room {
+    spare_per_dead_end = F64(state.candidates.count() - 1) / F64(@dead_ends[slot] + 1)
+    if hardest is none or spare_per_dead_end < least_spare {
       hardest = slot
-      least_room = room
+      least_spare = spare_per_dead_end
     }
   }
 
@@ -295,9 +299,9 @@ fn Search.ranked_words(self, slot: Size) -> List<List<u8>> {
   })
 
   ranked = words.map(word => {
-    var room = 0.0
-    for (at, by_letter) in weights { room += by_letter[word[at] - 'A'] }
-    (-room, word)
+    var log_ways = 0.0
+    for (at, by_letter) in weights { log_ways += by_letter[word[at] - 'A'] }
+    (-log_ways, word)
   })
 
   prove ranked.size == words.size and every i, word in words { ranked[i].1 == word }
@@ -313,7 +317,7 @@ fn Search.place_next_word(edit self) -> Bool {
   claim if result {
     @path.size == @choices.size and @task.loses_no_fill(@path, @board.states)
   } else {
-    @path.size == @choices.size - 1 and @task.rules_out(@path, @choices[@path.size].blame)
+    @path.size == @choices.size - 1 and @task.rules_out(@path, @choices[@path.size].causes)
   }
 
   depth = @choices.size - 1
@@ -328,11 +332,11 @@ fn Search.place_next_word(edit self) -> Bool {
     @go_back(depth, causes)
   }
 
-  proof no_word_is_ruled_out(@task, @path, @choices[depth].blame, slot)
+  proof no_word_is_ruled_out(@task, @path, @choices[depth].causes, slot)
   false
 }
 
-// Puts the word in the slot. If that's a dead end, it returns the choices that are to blame.
+// Puts the word in the slot. If that's a dead end, it returns its causes.
 fn Search.place(edit self, slot: Size, word: [u8], depth: Size) -> Causes? {
   proved require word.size > 0 and is_word(word) and depth == @path.size
   proved require @task.loses_no_fill(@path, @board.states)
@@ -358,7 +362,7 @@ fn Search.place(edit self, slot: Size, word: [u8], depth: Size) -> Causes? {
   @path = proof_only(@path + [Placed { slot, word }])
   if @matching.holder_of(word) is some(holder) and holder != slot {
     if @board.states[holder].candidates.is_just(word) {
-      var causes = @blame_for_repeat([holder])
+      var causes = @causes_of_repeat([holder])
       causes.add(depth)
       proof used_word_is_ruled_out(
         @task,
@@ -410,7 +414,7 @@ fn Search.share_out(edit self, slots: [Size]) -> Causes? {
 
     crowd = @matching.assign(slot, other => @board.states[other].candidates) else continue
     @dead_ends[slot] += 1
-    causes = @blame_for_repeat(crowd)
+    causes = @causes_of_repeat(crowd)
     proof crowd_is_ruled_out(@task, @path, @board.states, crowd, causes)
     return causes
   }
@@ -419,14 +423,14 @@ fn Search.share_out(edit self, slots: [Size]) -> Causes? {
 }
 
 // The choices that left these slots with no words to spare.
-fn Search.blame_for_repeat(edit self, rivals: [Size]) -> Causes {
+fn Search.causes_of_repeat(edit self, rivals: [Size]) -> Causes {
   claim every rival in rivals {
     rival < @board.states.size and is_part(@board.states[rival].causes, result)
   }
 
   var causes = BitSet.new()
   for rival in rivals { causes.add_all(@board.states[rival].causes) }
-  @takers.add_all(causes)
+  @repeat_causes.add_all(causes)
   causes
 }
 

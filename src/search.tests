@@ -70,7 +70,7 @@ test "a word that leads nowhere is taken back" {
     and dead_ends.sum() == 2
 }
 
-// XA and then YC leave only AAC for the bottom row, so XA shares the blame, though YC came last.
+// XA and then YC leave only AAC for the bottom row, so XA is a cause too, though YC came last.
 test "every choice that forced a repeat is taken back in turn" {
   expect fill_of("X#Y#AAC#YE\n...#######", words("XA XB YC YE AAC AAE BAC BAE"))
     == "X#Y#AAC#YE\nBAC#######"
@@ -103,7 +103,7 @@ test "a corner that has no fill doesn't make it try every fill of the rest" {
 fn pair(first: Int, gap: Int) -> List<u8> { ['A' + u8(first), 'A' + u8((first + gap) % 26)] }
 
 // The corner's gaps can't add up, whichever word it starts from. Each of the 26 separate slots may
-// take one of those words, and so share the blame, in one of 2^26 ways.
+// take one of those words, and so be a cause, in one of 2^26 ways.
 test "nor does it when the rest of the grid uses up the corner's words" {
   tail = "#..".repeat(26)
   puzzle = grid.parse("..{tail}\n..{"#".repeat(tail.size)}")
@@ -170,7 +170,7 @@ test "it finds a fill when one is hidden among wrong words" {
 }
 
 // Here the slots draw on the same few words, so most dead ends come from a word that's needed
-// twice. Each grid has a fill, which blaming too few choices for such a dead end would miss.
+// twice. Each grid has a fill, which too few causes for such a dead end would miss.
 test "it finds a fill when the slots compete for its words" {
   var rng = random.new(each(0..300))
   puzzle = grid.parse(

@@ -1,8 +1,8 @@
 // Why the search never misses a fill.
 //
-// Whenever it drops a word from a slot, it has some choices to blame, and no fill has both that
-// word and all of those choices' words. That's `covers`. When a slot has no words left and nothing
-// is to blame, there's no fill at all.
+// Whenever it drops a word from a slot, it has some choices as the causes, and no fill has both
+// that word and all of those choices' words. That's `covers`. When a slot has no words left and no
+// causes, there's no fill at all.
 part of search
 
 // What the search was given: how the slots cross, and each one's words.
@@ -25,12 +25,12 @@ spec fn Task.is_solved_by(self, fill: [List<u8>]) -> Bool {
 // A path has the word that each choice has placed, in order of depth.
 spec data Placed { slot: Size, word: List<u8> }
 
-spec fn blames(causes: Causes, depth: Int) -> Bool { 0 <= depth <= 1 << 56 and causes.has(depth) }
+spec fn is_cause(causes: Causes, depth: Int) -> Bool { 0 <= depth <= 1 << 56 and causes.has(depth) }
 
 // Whether the fill differs from one of the choices in `causes`.
 spec fn strays(fill: [List<u8>], path: [Placed], causes: Causes) -> Bool {
   any depth, placed in path {
-    blames(causes, depth) and fill.get(placed.slot) != placed.word
+    is_cause(causes, depth) and fill.get(placed.slot) != placed.word
   }
 }
 
@@ -69,7 +69,7 @@ spec fn Search.can_resume(self, depth: Int) -> Bool {
     and choice.trail_size < @board.versions.size
     and (every earlier in 0..depth { @choices[earlier].trail_size <= choice.trail_size })
     and @task.loses_no_fill(@path[..depth], @board.versions[choice.trail_size])
-    and @task.covers(@path[..depth], choice.blame, choice.slot, choice.untried + now)
+    and @task.covers(@path[..depth], choice.causes, choice.slot, choice.untried + now)
 }
 
 spec fn Search.can_go_back(self) -> Bool {
@@ -86,7 +86,7 @@ proof fn placing_loses_no_fill(
   state: SlotState,
 ) {
   require task.loses_no_fill(path, states), slot < states.size
-  require state.candidates.listed == [word], blames(state.causes, path.size)
+  require state.candidates.listed == [word], is_cause(state.causes, path.size)
   claim task.loses_no_fill(path + [Placed { slot, word }], states.with_item_at(slot, state))
 }
 
@@ -104,29 +104,30 @@ proof fn still_covers(
   claim task.covers(longer, causes, slot, more)
 }
 
-// A choice can give up its word if that's ruled out along with earlier choices, by blaming those.
+// A choice can give up its word if that's ruled out along with earlier choices, which join its
+// causes.
 proof fn word_can_go(
   task: Task,
   path: [Placed],
   depth: Size,
   causes: Causes,
   untried: [List<u8>],
-  blame: Causes,
-  new_blame: Causes,
+  old_causes: Causes,
+  new_causes: Causes,
 ) {
   require depth < path.size, task.rules_out(path, causes)
-  require every later in depth + 1..path.size { not blames(causes, later) }
-  require task.covers(path[..depth], blame, path[depth].slot, untried + [path[depth].word])
+  require every later in depth + 1..path.size { not is_cause(causes, later) }
+  require task.covers(path[..depth], old_causes, path[depth].slot, untried + [path[depth].word])
   require every earlier in 0..depth {
-    if blames(blame, earlier) or blames(causes, earlier) { blames(new_blame, earlier) }
+    if is_cause(old_causes, earlier) or is_cause(causes, earlier) { is_cause(new_causes, earlier) }
   }
 
-  claim task.covers(path[..depth], new_blame, path[depth].slot, untried)
+  claim task.covers(path[..depth], new_causes, path[depth].slot, untried)
 }
 
 spec fn is_part(causes: Causes, whole: Causes) -> Bool {
   every depth: Size {
-    if blames(causes, depth) { blames(whole, depth) }
+    if is_cause(causes, depth) { is_cause(whole, depth) }
   }
 }
 
@@ -135,8 +136,8 @@ proof fn no_word_is_ruled_out(task: Task, path: [Placed], causes: Causes, slot: 
   claim task.rules_out(path, causes)
 }
 
-proof fn nothing_is_to_blame(task: Task, path: [Placed], causes: Causes) {
-  require task.rules_out(path, causes), every depth in 0..path.size { not blames(causes, depth) }
+proof fn no_cause_leaves_no_fill(task: Task, path: [Placed], causes: Causes) {
+  require task.rules_out(path, causes), every depth in 0..path.size { not is_cause(causes, depth) }
   claim every fill: List<List<u8>> { not task.is_solved_by(fill) }
 }
 
@@ -151,7 +152,7 @@ proof fn used_word_is_ruled_out(
   causes: Causes,
 ) {
   require holder != slot, task.covers(path, holders_causes, holder, [word])
-  require is_part(holders_causes, causes), blames(causes, path.size)
+  require is_part(holders_causes, causes), is_cause(causes, path.size)
   claim task.rules_out(path + [Placed { slot, word }], causes)
 }
 
