@@ -4,7 +4,9 @@
 // A try lasts until the whole search has met more than `limit` dead ends. The first limit is a
 // second or so of work, so that a grid which is quick to fill never loses its work to a restart.
 // `span` is how many more are allowed at a time after that.
-pub data Patience { limit: Size = 20_000, span: Size = 1000 }
+pub data Patience { limit: Size = 20_000, span: Size = 1000, has_restarted: Bool = false }
+
+pub fn Patience.has_run_out(self, dead_ends: Int) -> Bool { dead_ends > @limit }
 
 pub fn Patience.extend(edit self, dead_ends: Int) { @limit = max(@limit, dead_ends + @span) }
 
@@ -12,4 +14,5 @@ pub fn Patience.extend(edit self, dead_ends: Int) { @limit = max(@limit, dead_en
 pub fn Patience.start_again(edit self, dead_ends: Int) {
   @span += @span / 2 + 1
   @extend(dead_ends)
+  @has_restarted = true
 }

@@ -7,10 +7,6 @@
 // choices that ruled out its words. Trying other words in an unrelated corner would only meet the
 // same dead end again.
 //
-// A choice anywhere in the grid can be a cause, just by using up a word. After going back to
-// one of those, the slot that was stuck goes next, whatever its number of candidates. If it's stuck
-// either way, that then shows without trying every mix of the choices in between.
-//
 // An early word can doom a far corner, and ruling it out may take hours. So a search that keeps
 // meeting dead ends starts again, and from then on favors the slots that have had the most of them.
 part proofs/search
@@ -110,7 +106,6 @@ type Choice { slot: Size, untried: List<List<u8>>, trail_size: Size, causes: Cau
 
 // `matching` has a different candidate for each slot, so once every slot is down to one, no two are
 // the same. It needs no undoing, since taking a word back only gives the slots more candidates.
-// `repeat_causes` has the choices that have been among the causes of a repeat.
 type Search {
   crossings: List<List<Crossing>>,
   is_fixed: List<Bool>,
@@ -118,9 +113,9 @@ type Search {
   matching: Matching = Matching.new(),
   dead_ends: List<Int>,
   choices: List<Choice> = [],
-  repeat_causes: Causes = BitSet.new(),
+  repeat_causes: Causes = BitSet.new(),  // the choices that have left slots too few words to share
+  stuck: Size? = none,  // a slot that goes next, since it sent the search back to one of those
   patience: Patience,
-  has_restarted: Bool = false,
   task: ProofOnly<Task>,
   path: ProofOnly<List<Placed>> = proof_only([]),
 }
@@ -153,6 +148,34 @@ fn Search.fill(edit self) -> Bool {
   claim result or every fill: List<List<u8>> { not (old @task).is_solved_by(fill) }
   claim result or has_dead_end(@dead_ends)
 
+  if not @prepare() { return false }
+
+  while @next_slot() is some(slot) {
+    invariant identical(@task, old @task) and @path.size == @choices.size
+    invariant @can_go_back() and @task.loses_no_fill(@path, @board.states)
+    invariant has_dead_end(@dead_ends) or @is_shared_out()
+
+    if @patience.has_run_out(@dead_ends.sum()) {
+      @restart()
+    } else {
+      @begin_choice(slot)
+      if not @place_or_go_back(slot) { return false }
+    }
+  }
+
+  true
+}
+
+// Makes the slots agree where they cross, and sets a word aside for each, before any is placed.
+// Returns false if that already shows that there's no fill.
+fn Search.prepare(edit self) -> Bool {
+  proved require @path.size == 0 and @task.loses_no_fill(@path, @board.states)
+  claim if result {
+    @task.loses_no_fill(@path, @board.states) and @is_shared_out()
+  } else {
+    has_dead_end(@dead_ends) and every fill: List<List<u8>> { not @task.is_solved_by(fill) }
+  }
+
   slots = List<Size>.filled_by(@board.states.size, slot => slot)
   if @propagate(slots) is some(emptied) {
     proof no_cause_leaves_no_fill(@task, @path, @board.states[emptied].causes)
@@ -165,41 +188,57 @@ fn Search.fill(edit self) -> Bool {
     return false
   }
 
-  var stuck: Size? = none
-  while (stuck.take() else @next_open_slot()) is some(slot) {
-    invariant identical(@task, old @task) and @path.size == @choices.size
-    invariant @can_go_back() and @task.loses_no_fill(@path, @board.states)
-    invariant has_dead_end(@dead_ends) or @is_shared_out()
+  true
+}
 
-    if @dead_ends.sum() > @patience.limit {
-      @restart()
-      continue
+// Adds a choice for this slot, with all of its candidates still to try.
+fn Search.begin_choice(edit self, slot: Size) {
+  proved require @path.size == @choices.size and @can_go_back()
+  proved require @task.loses_no_fill(@path, @board.states)
+  claim @path.size == @choices.size - 1 and @can_go_back()
+  claim if (old self).is_shared_out() { @has_own_word_to_try() }
+
+  // Choices go by their depths, so this one mustn't inherit a repeat from one that was dropped.
+  depth = @choices.size
+  @repeat_causes.remove(depth)
+
+  untried = @ranked_words(slot).reversed()
+  spec state = @board.states[slot]
+  proof still_covers(@task, @path, @path, state.causes, slot, state.candidates.listed, untried)
+  @choices.push(Choice {
+    slot,
+    untried,
+    trail_size: @board.trail.size,
+    causes: @board.states[slot].causes,
+  })
+}
+
+// Places a word for the latest choice, which is for this slot. If it has none that will do, it goes
+// back until an earlier choice has. Returns false if there's no cause left to go back to.
+fn Search.place_or_go_back(edit self, slot: Size) -> Bool {
+  proved require @path.size == @choices.size - 1 and @can_go_back()
+  proved require has_dead_end(@dead_ends) or @has_own_word_to_try()
+  claim has_dead_end(@dead_ends) or (result and @is_shared_out())
+  claim if result {
+    @path.size == @choices.size and @can_go_back() and @task.loses_no_fill(@path, @board.states)
+  } else {
+    every fill: List<List<u8>> { not @task.is_solved_by(fill) }
+  }
+
+  while not @place_next_word() {
+    invariant @path.size == @choices.size - 1 and @can_go_back()
+    invariant has_dead_end(@dead_ends) or @has_own_word_to_try()
+
+    Choice { causes, .. } = @choices.remove(@choices.size - 1)
+    latest = causes.list().last() else {
+      proof no_cause_leaves_no_fill(@task, @path, causes)
+      return false
     }
 
-    @repeat_causes.remove(@choices.size)
-    untried = @ranked_words(slot).reversed()
-    spec state = @board.states[slot]
-    proof still_covers(@task, @path, @path, state.causes, slot, state.candidates.listed, untried)
-    @choices.push(Choice {
-      slot,
-      untried,
-      trail_size: @board.trail.size,
-      causes: @board.states[slot].causes,
-    })
-
-    while not @place_next_word() {
-      invariant identical(@task, old @task) and @path.size == @choices.size - 1 and @can_go_back()
-      invariant has_dead_end(@dead_ends) or @has_own_word_to_try()
-
-      Choice { causes, .. } = @choices.remove(@choices.size - 1)
-      latest = causes.list().last() else {
-        proof no_cause_leaves_no_fill(@task, @path, causes)
-        return false
-      }
-
-      if @repeat_causes.has(latest) { stuck = slot }
-      @go_back(latest, causes)
-    }
+    // A choice anywhere in the grid can be a cause, just by using up a word. So the slot goes next
+    // again. If it's stuck either way, that shows without trying every mix of the choices between.
+    if @repeat_causes.has(latest) { @stuck = slot }
+    @go_back(latest, causes)
   }
 
   true
@@ -241,11 +280,14 @@ fn Search.restart(edit self) {
   @choices.clear()
   @path = proof_only(@path[..0])
   @patience.start_again(@dead_ends.sum())
-  @has_restarted = true
 }
 
-fn Search.next_open_slot(self) -> Size? {
-  if @has_restarted { @hardest_open_slot() } else { @tightest_open_slot() }
+// ## What to try next
+
+// The slot to choose a word for, or none once they all have one.
+fn Search.next_slot(edit self) -> Size? {
+  if @stuck.take() is some(slot) { return slot }
+  if @patience.has_restarted { @hardest_open_slot() } else { @tightest_open_slot() }
 }
 
 // The first of the open slots that have the fewest candidates.
@@ -307,6 +349,8 @@ fn Search.ranked_words(self, slot: Size) -> List<List<u8>> {
   prove ranked.size == words.size and every i, word in words { ranked[i].1 == word }
   ranked.sorted_by(((cost, _)) => cost).map(((_, word)) => word)
 }
+
+// ## Placing a word
 
 // Moves the latest choice on to a word that leaves every slot one of its own, if it has one left.
 fn Search.place_next_word(edit self) -> Bool {
