@@ -145,40 +145,47 @@ pub fn Problem.message(self) -> Text {
   }
 }
 
-fn rows_of(sketch: Str) -> List<Text> {
-  sketch.trim_prefix("\u{feff}").trim().lines().map(line => line.trim().upper_ascii())
-}
+// `indent` has the spaces and tabs ahead of the row's squares, which are in capitals.
+type Row { indent: List<u8>, squares: Text }
 
-// The spaces and tabs ahead of each row's first square.
-fn indents_of(sketch: Str) -> List<List<u8>> {
-  sketch.lines().filter(line => not line.trim().is_empty()).map(line => {
-    line.bytes[..line.size - line.trim_start().size].filter(byte => byte is ' ' | '\t')
+// Blank lines above and below the grid aren't rows, but one within it is a row with no squares.
+fn rows_of(sketch: Str) -> List<Row> {
+  lines = sketch.lines()
+  first = lines.find_where(line => not line.trim().is_empty()) else return []
+  last = lines.find_last_where(line => not line.trim().is_empty()) else return []
+  var rows = lines[first..last + 1].map(line => Row {
+    indent: line.bytes[..line.size - line.trim_start().size].filter(byte => byte is ' ' | '\t'),
+    squares: line.trim().upper_ascii(),
   })
+
+  // `lines` only drops a byte-order mark at the very start, and not one after blank lines or
+  // spaces.
+  rows[0].squares = rows[0].squares.trim_prefix("\u{feff}").trim()
+  rows
 }
 
 // Reads a sketch, which has a line for each row.
 pub fn parse(sketch: Str) -> Grid {
   claim if succeeds {
-    result.letters == rows_of(sketch).flat_map(row => row.bytes)
-      and every row in rows_of(sketch) { row.size == result.width }
+    result.letters == rows_of(sketch).flat_map(row => row.squares.bytes)
+      and every row in rows_of(sketch) { row.squares.size == result.width }
   }
 
   rows = rows_of(sketch)
-  width = rows.first()?.size else fail Problem.no_slots
+  width = rows.first()?.squares.size else fail Problem.no_slots
   var letters = List<u8>()
   for index, row in rows {
-    if row.bytes.find_where(square => square is not (grid.block | grid.blank | 'A'..='Z'))
+    if row.squares.bytes.find_where(square => square is not (grid.block | grid.blank | 'A'..='Z'))
         is some(at) {
       fail Problem.bad_square(row: index + 1, column: at + 1)
     }
 
-    if row.size != width { fail Problem.uneven_row(row: index + 1) }
-    letters.extend(row)
+    if row.squares.size != width { fail Problem.uneven_row(row: index + 1) }
+    letters.extend(row.squares)
   }
 
   // A space may have been meant as a blank, and then trimming it has moved the row's squares.
-  indents = indents_of(sketch)
-  if indents.find_where(indent => indent != indents[0]) is some(index) {
+  if rows.find_where(row => row.indent != rows[0].indent) is some(index) {
     fail Problem.shifted_row(row: index + 1)
   }
 

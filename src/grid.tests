@@ -13,6 +13,12 @@ test "an even indent, spaces after rows, CR LF and a byte-order mark are ignored
   expect parse("\u{feff}\r\n  AB \r\n  .#\r\n\r\n").describe() == ["1 across AB", "1 down A."]
 }
 
+test "a byte-order mark may follow blank lines or the indent, but not on a later row" {
+  expect reading_of(each("\n\u{feff}AB\n.#", " \u{feff}AB\n .#", "\u{feff}\u{feff}AB\n.#"))
+    == "AB\n.#"
+  expect parse("AB\n\u{feff}.#") fails Problem.bad_square(row: 2, column: 1)
+}
+
 test "a sketch that isn't a grid is refused" {
   expect parse(each("", " \n", "##\n##")) fails Problem.no_slots
   expect parse("..\n.é") fails Problem.bad_square(row: 2, column: 2)
