@@ -1,4 +1,4 @@
-// Every answer that the service has given in this run.
+// The answers that a run goes by: the saved ones that are young enough, and then its own.
 import ./pattern { agrees, fits, is_word }
 
 // Of the answers whose pattern a word fits, the last to arrive decides whether it's a word.
@@ -19,7 +19,8 @@ pub fn Cache.knows(self, wanted: [u8]) -> Bool {
   @answered.any(asked => fits(asked, wanted))
 }
 
-// Whether the service has given this word, and hasn't left it out since.
+// Whether the service has given this word, and hasn't left it out since. `words_for` works that out
+// too, by other code. This checks it, in its claims and in each fill, so don't merge the two.
 pub fn Cache.confirms(self, word: [u8]) -> Bool {
   claim if result { is_word(word) }
 
@@ -60,7 +61,8 @@ pub spec fn Cache.has_only(self, wanted: [u8], passes: fn(List<u8>) -> Bool) -> 
   }
 }
 
-// The words that fit a pattern, or none if only the service could say.
+// The words that fit a pattern, or none if only the service could say. It finds the last answer on
+// each word without `confirms`, which is the check on it.
 pub fn Cache.words_for(self, wanted: [u8]) -> List<List<u8>>? {
   claim (result is not none) == @knows(wanted)
   claim if result is some(words) {

@@ -22,12 +22,6 @@ pub fn fits(pattern: [u8], word: [u8]) -> Bool {
   true
 }
 
-// Why the answer for a broad pattern also answers a narrow one: it leaves out none of its words.
-pub proof fn broad_has_every_word(broad: [u8], narrow: [u8], word: [u8]) {
-  require agrees(broad, narrow), agrees(narrow, word)
-  claim agrees(broad, word)
-}
-
 // Whether `text` can be written in a grid, with a letter in each square.
 pub fn is_word(text: [u8]) -> Bool {
   claim result == every letter in text { 'A' <= letter <= 'Z' }
