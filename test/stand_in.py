@@ -1,10 +1,14 @@
 # A stand-in for the dictionary service. It serves the words in a file, until it's interrupted:
 #
-#     python3 test/stand_in.py WORDS PORT
+#     python3 test/stand_in.py WORDS PORT [COMMAND...]
+#
+# With a command, it runs that with DICTIONARY_URL set, and stops when the command ends.
 import contextlib
 import http.server
 import json
+import os
 import re
+import subprocess
 import sys
 import threading
 import urllib.parse
@@ -52,5 +56,12 @@ class StandIn(http.server.ThreadingHTTPServer):
 
 
 if __name__ == "__main__":
-    with open(sys.argv[1]) as file:
-        StandIn(file.read().split(), int(sys.argv[2])).serve_forever()
+    word_file, port, *command = sys.argv[1:]
+    with open(word_file) as file:
+        service = StandIn(file.read().split(), int(port))
+
+    if command:
+        service.start()
+        sys.exit(subprocess.call(command, env={**os.environ, "DICTIONARY_URL": service.url}))
+
+    service.serve_forever()
