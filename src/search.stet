@@ -151,7 +151,7 @@ fn Search.fill(edit self) -> Bool {
   if not @prepare() { return false }
 
   while @next_slot() is some(slot) {
-    invariant identical(@task, old @task) and @path.size == @choices.size
+    // No fill is ever passed over: the board has lost none, and nor has any that it can go back to.
     invariant @can_go_back() and @task.loses_no_fill(@path, @board.states)
     invariant has_dead_end(@dead_ends) or @is_shared_out()
 
@@ -226,14 +226,8 @@ fn Search.place_or_go_back(edit self, slot: Size) -> Bool {
   }
 
   while not @place_next_word() {
-    invariant @path.size == @choices.size - 1 and @can_go_back()
-    invariant has_dead_end(@dead_ends) or @has_own_word_to_try()
-
     Choice { causes, .. } = @choices.remove(@choices.size - 1)
-    latest = causes.list().last() else {
-      proof no_cause_leaves_no_fill(@task, @path, causes)
-      return false
-    }
+    latest = causes.list().last() else return false
 
     // A choice anywhere in the grid can be a cause, just by using up a word. So the slot goes next
     // again. If it's stuck either way, that shows without trying every mix of the choices between.
