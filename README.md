@@ -90,14 +90,17 @@ NOTES.md has the finer rules.
 ## What's proved, and what's only tested
 
 These are proved for every sketch, whatever the service does. The proofs rest on Stet's libraries,
-and don't say that a run ends or that it can't crash.
+and don't say that a run ends or that it can't crash. With a cache, they start from the answers and
+dates that were read from the file, and suppose that the clock hasn't been set back.
 
 - The slots are exactly the grid's runs of two or more white squares, and a word fits a slot exactly
   when it has the slot's length and fixed letters.
 - A run makes no more HTTP calls than its budget, and never asks for a pattern that an answer
-  already covers. It uses no saved answer that's too old or from another address's file.
+  already covers.
 - By this machine's clock, no request starts over the rate limit or during a wait that was read from
-  this run's responses. A wait of over 31 days ends the lookups.
+  a response. A wait of over 31 days ends the lookups.
+- A run uses no saved answer that's too old, and no file that's marked as another address's. It
+  sends nothing after a save has failed.
 - "The grid has no fill" and "No possible words:" are only said if the answers show it, whatever is
   banned. A report only blames the ban if it took a word from a slot and the rest give no fill.
 - Once the lookups have ended, the exit code matches the report, or is 5 if that couldn't be written.
@@ -108,10 +111,10 @@ fill is printed without passing, and one that failed would crash the run. Entrie
 letter because they're read from the same square.
 
 The rest is **only tested**. That includes reading sketches, options and `Retry-After` headers,
-retrying failures, and the messages about waits. It includes what's written to the cache file and
-read back, such as earlier runs' requests and waits, and that the file survives a kill or a power
-cut. Only tests show that one request for each length is enough, that the search ends in good time,
-and that a report lists every slot that it should.
+retrying failures, and the messages about waits. It includes that the cache file gets the right
+answers and times and gives them back, and that it survives a kill or a power cut. Only tests show
+that one request for each length is enough, that the search ends in good time, and that a report
+lists every slot that it should.
 
 `stet prove` checks the proofs, and `stet test --scripts` runs the tests. slow/seeds.sh tries the
 hardest grid on more dictionaries.
