@@ -95,12 +95,12 @@ dates that were read from the file, and suppose that the clock hasn't been set b
 
 - The slots are exactly the grid's runs of two or more white squares, and a word fits a slot exactly
   when it has the slot's length and fixed letters.
-- A run makes no more HTTP calls than its budget, and never asks for a pattern that an answer
-  already covers.
-- By this machine's clock, no request starts over the rate limit or during a wait that was read from
-  a response. A wait of over 31 days ends the lookups.
+- A run makes no more HTTP calls than its budget, and never asks for a pattern that's covered by an
+  answer that it can use.
+- By this machine's clock, no request starts over the rate limit, or during a wait of up to 31 days
+  that was read from a response. A longer wait ends that run's lookups.
 - A run uses no saved answer that's too old, and no file that's marked as another address's. It
-  sends nothing after a save has failed.
+  sends nothing more once the step that saves a request or a reply has failed.
 - "The grid has no fill" and "No possible words:" are only said if the answers show it, whatever is
   banned. A report only blames the ban if it took a word from a slot and the rest give no fill.
 - Once the lookups have ended, the exit code matches the report, or is 5 if that couldn't be written.
@@ -112,9 +112,10 @@ letter because they're read from the same square.
 
 The rest is **only tested**. That includes reading sketches, options and `Retry-After` headers,
 retrying failures, and the messages about waits. It includes that the cache file gets the right
-answers and times and gives them back, and that it survives a kill or a power cut. Only tests show
-that one request for each length is enough, that the search ends in good time, and that a report
-lists every slot that it should.
+answers and times and gives them back, that a failed write is noticed, and that the file survives a
+kill or a power cut. Only tests show that an HTTP call reaches the service at most once, that one
+request for each length is enough, that the search ends in good time, and that a report lists every
+slot that it should.
 
 `stet prove` checks the proofs, and `stet test --scripts` runs the tests. slow/seeds.sh tries the
 hardest grid on more dictionaries.
