@@ -58,13 +58,15 @@ None.
 ### The search and the report
 - A stuck slot may go ahead of one with fewer candidates, even before the search starts again.
 - If any slot has no words, has only banned ones or went unanswered, there's no search, and each
-  kind is listed apart.
+  kind is listed apart, under "No possible words:", "Only banned words:" or "Not answered:".
 - If every slot has words but there's no fill, the report lists the slots that ran out of words in
-  all of the search's tries, those that did so most often first. That list is never empty. When
-  slots have too few words between them, the one that's listed is never a wholly fixed entry.
-- With every slot answered and no fill, the report blames the ban if it took a word from some slot,
-  unless a slot has no words at all. That doesn't promise a fill without the ban, as there's no
-  second search. Both reports exit with 1, so a script has to read the first line.
+  all of the search's tries, those that did so most often first. That list is never empty, and is
+  headed "No possible words that agree with the other entries:". When slots have too few words
+  between them, the one that's listed is never a wholly fixed entry.
+- With every slot answered and no fill, the report begins "The grid has no fill." But if the ban took
+  a word from some slot, and no slot is without words altogether, it begins "The grid can't be filled
+  from the words that aren't banned." That doesn't promise a fill without the ban, as there's no
+  second search. Both exit with 1, so a script has to read the first line.
 
 ### The cache file
 - A saved answer counts just as one from this run does, even an empty list. Which came last goes by
